@@ -1,0 +1,81 @@
+// Decides where sentences end. Missing an end only makes a portion a little longer or shorter, but
+// a false one stops the reader midsentence, so every doubt is settled against stopping.
+import unicode
+
+// What a word's own spelling says about whether it ends a sentence.
+type Stop =
+  | absent
+  | doubtful  // It may be an initial, an abbreviation or speech that the sentence goes on from.
+  | emphatic  // It's a question or an exclamation.
+  | full
+
+// These stand before a name, so they aren't believed even at the end of a paragraph.
+const titles: List<Text> = [
+  "mr", "mrs", "ms", "messrs", "dr", "st", "prof", "rev", "capt", "col", "gen", "lt", "lieut",
+  "sgt", "maj", "hon", "mme", "mlle",
+]
+
+// Capitalized words of up to four letters, and words with no vowel, are doubted without a list.
+const abbreviations: List<Text> = [
+  "al", "approx", "art", "assoc", "ca", "chap", "comdr", "corp", "dept", "ed", "eg", "esp", "esq",
+  "est", "etc", "exper", "fig", "figs", "govt", "ibid", "ie", "illus", "inc", "incl", "inst", "min",
+  "monsig", "no", "nos", "obs", "op", "oz", "para", "prop", "qu", "sec", "sect", "seq", "sergt",
+  "supt", "ult", "univ", "viz", "vol", "vols",
+]
+
+pub fn is_letter_or_digit(c: Char) -> Bool { unicode.is_letter(c) or unicode.is_digit(c) }
+
+// Returns the word without the punctuation around it.
+pub fn bare(word: Str) -> Str { unicode.trim_where(word, c => not is_letter_or_digit(c)) }
+
+pub fn starts_in_lower_case(text: Str) -> Bool {
+  bare(text).chars.first() is some(c) and unicode.is_lower(c)
+}
+
+pub fn has_lower_case(text: Str) -> Bool { text.chars.any(c => unicode.is_lower(c)) }
+
+fn starts_with_capital(word: Str) -> Bool {
+  bare(word).chars.first() is some(c) and unicode.is_letter(c) and not unicode.is_lower(c)
+}
+
+// Plain text marks italics with underscores or stars, which close as a quotation does.
+fn is_closer(c: Char) -> Bool {
+  c is '"' | '\'' | '”' | '’' | '“' | '»' | '«' | '」' | ')' | ']' | '_' | '*'
+}
+
+fn may_be_abbreviation(stem: Str) -> Bool {
+  lower = unicode.lower(stem)
+  is_short = stem.char_count() <= if starts_with_capital(stem) { 4 } else { 1 }
+  has_no_vowel = lower.bytes.is_ascii() and not lower.chars.any(c => "aeiouy".chars.has(c))
+  is_short or has_no_vowel or stem.has('.') or abbreviations.has(lower)
+}
+
+fn stop_of(word: Str) -> Stop {
+  (body, closers) = unicode.split_suffix_where(word, is_closer)
+  mark = body.chars.last() else return :absent
+  match mark {
+    '.' if titles.has(unicode.lower(bare(body))) => :absent
+    '.' if body.ends_with("..") or may_be_abbreviation(bare(body)) => :doubtful
+    '.' | '。' => :full
+    '!' | '?' | '！' | '？' => if closers.is_empty() { :emphatic } else { :doubtful }
+    '…' => :doubtful
+    else => :absent
+  }
+}
+
+// Says whether the text ends with the punctuation that a sentence could end with.
+pub fn has_stop(text: Str) -> Bool { stop_of(unicode.words(text).last() else "") != :absent }
+
+// Says whether `word` ends a sentence when `next` follows it in the same paragraph.
+pub fn ends_before(word: Str, next: Str) -> Bool {
+  stop_of(word) is :full | :emphatic and starts_with_capital(next)
+}
+
+// Says whether `word` ends a sentence when it ends its paragraph, and `next` begins the next one.
+pub fn ends_paragraph_before(word: Str, next: Str) -> Bool {
+  match stop_of(word) {
+    :absent => false
+    :doubtful | :emphatic => not starts_in_lower_case(next)
+    :full => true
+  }
+}

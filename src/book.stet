@@ -3,7 +3,13 @@ import unicode
 import ./sentences
 
 // The break after a word. A portion may end at any but `:midsentence`.
-pub type Pause = midsentence | heading | sentence | paragraph | chapter
+pub table Pause | strength: Int {
+  midsentence   | 0
+  heading       | 1
+  sentence      | 2
+  paragraph     | 3
+  chapter       | 4
+}
 
 pub data Word { text: Text, pause: Pause = :midsentence, ends_paragraph: Bool = false }
 

@@ -146,7 +146,7 @@ fn paragraphs_of(lines: [Str]) -> List<Paragraph> {
   paragraphs
 }
 
-fn carries_on(paragraph: Paragraph, next: Str) -> Bool {
+fn carries_on(paragraph: [Text], next: Str) -> Bool {
   sentences.starts_in_lower_case(next)
     and not sentences.ends_paragraph_before(paragraph[paragraph.size - 1], next)
     and not is_heading(paragraph)

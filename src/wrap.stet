@@ -62,10 +62,11 @@ fn first_line(text: [Char], measure: Measure) -> Line {
 }
 
 // Returns how many characters from the start of the text fit in both limits.
-fn count_fitting(text: [Char], characters: Size, advance: Size) -> Size {
+fn count_fitting(text: [Char], characters: Int, advance: Int) -> Size {
+  require characters > 0 and advance >= 1000
   claim result <= text.size and result <= characters
   claim every size in 0..=result { text[..size].sum(c => font.advance(c)) <= advance }
-  claim if text.size > 0 and characters > 0 and advance >= 1000 { result > 0 }
+  claim if text.size > 0 { result > 0 }
 
   var used = 0
   for at, c in text {

@@ -1,0 +1,90 @@
+// Lays paragraphs out on numbered pages. Lengths on paper are in points.
+import ./wrap { Measure }
+
+pub type TypeSize = Int where 12 <= it <= 144, "has to be from 12 to 144 points"
+pub type Width = Int where it >= 2, "has to be at least 2 characters"
+
+pub table Paper | width: Int | height: Int | title: Str {
+  a4            | 595        | 842         | "A4"
+  letter        | 612        | 792         | "Letter"
+}
+
+pub const margin = 54
+
+// With no `width`, a line may be as wide as the paper allows.
+pub data Style { size: TypeSize = 24, width: Width? = none, paper: Paper = :a4 }
+
+pub fn Style.line_height(self) -> Int { @size * 7 / 5 }
+
+// One line's height is left free above the page number.
+pub fn Style.rows_per_page(self) -> Int { (@paper.height - 2 * margin) / @line_height() - 1 }
+
+fn Style.measure(self) -> Measure {
+  advance = (@paper.width - 2 * margin) * 1000 / @size
+  Measure { characters: @width else Int.max_value(), advance }
+}
+
+// An empty row separates paragraphs.
+pub data Page { rows: List<List<Char>>, footer: List<Char> }
+
+pub fn lay_out(paragraphs: [Text], style: Style) -> List<Page> {
+  sheets = paginate(rows_of(paragraphs, style.measure()), style.rows_per_page())
+  var pages = List<Page>()
+  for at, rows in sheets {
+    pages.push(Page { rows, footer: footer(at + 1, sheets.size, style.measure()) })
+  }
+
+  pages
+}
+
+fn rows_of(paragraphs: [Text], measure: Measure) -> List<List<Char>> {
+  var rows = List<List<Char>>()
+  for paragraph in paragraphs {
+    if not rows.is_empty() { rows.push([]) }
+    for line in wrap.wrap(paragraph.char_list(), measure) { rows.push(line.printed()) }
+  }
+
+  rows
+}
+
+// No page begins with an empty row.
+fn paginate(rows: [List<Char>], per_page: Int) -> List<List<List<Char>>> {
+  require per_page > 0
+
+  var sheets = List<List<List<Char>>>(), sheet = List<List<Char>>()
+  for row in rows {
+    if sheet.is_empty() and row.is_empty() { continue }
+    sheet.push(row)
+    if sheet.size == per_page { sheets.push(replace(edit sheet, [])) }
+  }
+
+  if not sheet.is_empty() { sheets.push(sheet) }
+  sheets
+}
+
+fn footer(number: Int, count: Int, measure: Measure) -> List<Char> {
+  full = "Page {number} of {count}".char_list()
+  if measure.fits(full) { return full }
+  short = "{number}".char_list()
+  if measure.fits(short) { short } else { [] }
+}
+
+// Counts every page but the last as full.
+pub fn rows_used(pages: [Page], style: Style) -> Int {
+  last = pages.last() else return 0
+  (pages.size - 1) * style.rows_per_page() + last.rows.size
+}
+
+// A form feed separates the pages.
+pub fn as_text(pages: [Page]) -> Text {
+  var text = ""
+  for at, page in pages {
+    if at > 0 { text.add("\u{c}") }
+    for row in page.rows + [[], page.footer] {
+      for c in row { text.push_char(c) }
+      text.add("\n")
+    }
+  }
+
+  text
+}

@@ -4,5 +4,5 @@ stet 55 sha384:26ddffcae810c9e652173bd82c143449b901fbec22662ef3d37be99e9c436ea6b
 limits src/main.stet
   // The book can be anywhere, and its path is remembered from an earlier run.
   may read anything
-  may edit $HOME/.local/state/reading, $XDG_STATE_HOME/reading
+  may edit $HOME/large-print.pdf, $HOME/.local/state/reading, $XDG_STATE_HOME/reading
   only src/source may use system.any_path

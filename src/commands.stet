@@ -1,8 +1,10 @@
 // What each command does. The caller holds the shelf's lock.
 import error
 import io
-import ./bookmark { Bookmark }
-import ./pages
+import ./book { Word }
+import ./bookmark { Bookmark, Span }
+import ./font
+import ./output { Medium }
 import ./shelf { Entry }
 import ./sitting
 import ./source
@@ -25,15 +27,29 @@ pub fn open(file: Path) {
   Console.print("The book is open. {progress(place, words.size)}")
 }
 
-pub fn next() {
+pub fn next(medium: Medium) {
+  // The place is only saved once the pages have been made.
+  claim before shelf.save(_) { output.deliver returned _ }
+
   var saved = shelf.load()
   edit entry = saved.books.last() else fail error.other(no_book)
   words = source.read_book(entry.path)
-  span = entry.bookmark.take_portion(words, saved.preferences)
+  spelled = medium.spell(words)
+  span = entry.bookmark.take_portion(spelled, saved.preferences)
     else return io.print_error("You have finished this book.")
 
-  io.write_stdout(pages.as_text(sitting.compose(words, span.start, span.end, saved.preferences)))
+  sheets = sitting.compose(spelled, span.start, span.end, saved.preferences)
+  output.deliver(sheets, saved.preferences.style, medium)
   shelf.save(saved)
+  if medium == :pdf { announce(sheets.size, words, span) }
+}
+
+fn announce(page_count: Int, words: [Word], span: Span) {
+  Console.print("Ready to print: {page_count.with_noun("page", "pages")} in {output.pdf_path()}")
+  Console.print(progress(span.end, words.size))
+  if words[span.start..span.end].any(word => font.needs_stand_in(word.text)) {
+    Console.print("Some letters had to be respelled for printing. --text shows them as they are.")
+  }
 }
 
 fn progress(place: Size, size: Size) -> Text {

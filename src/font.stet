@@ -1,5 +1,6 @@
 // Helvetica Bold, which is plain and heavy enough for poor eyesight, and which every PDF printer
 // has.
+import unicode
 import ./windows_1252
 
 // A width, in thousandths of the type size.
@@ -30,3 +31,57 @@ pub fn advance(c: Char) -> Advance {
 }
 
 expect advance(' ') == 278 and advance('W') == 944 and advance('—') == 1000 and advance('ÿ') == 556
+
+fn has(c: Char) -> Bool { windows_1252.encode(c) is not none }
+
+pub fn needs_stand_in(text: Str) -> Bool {
+  unicode.nfc(text).chars.any(c => not has(c) and not unicode.is_default_ignorable(c))
+}
+
+// Returns the text in characters that the font has. Nothing visible is dropped but an accent, so a
+// character with no likeness is given by its number.
+pub fn spell(text: Str) -> Text {
+  var spelled = ""
+  for c in unicode.nfc(text).chars {
+    if unicode.is_default_ignorable(c) { continue }
+    if has(c) { spelled.push_char(c) } else { spelled.add(stand_in(c)) }
+  }
+
+  spelled
+}
+
+fn stand_in(c: Char) -> Text {
+  parts = unicode.nfkd("{c}").char_list().filter(part => unicode.char_width(part) > 0)
+  likenesses = parts.filter_map(likeness)
+  if parts.size > 0 and likenesses.size == parts.size { return likenesses.join("") }
+  "[U+{Int(c).hex(4).upper_ascii()}]"
+}
+
+// The letters from alpha to omega, with both forms of sigma.
+const greek: List<Text> =
+  "a b g d e z e th i k l m n x o p r s s t u ph ch ps o".words().map(name => copy name)
+
+fn likeness(c: Char) -> Text? {
+  if has(c) { return "{c}" }
+  match c {
+    'α'..='ω' => greek[Int(c) - 0x3b1]
+    'Α'..='Ω' => unicode.upper(greek[Int(c) - 0x391])
+    '‐' | '‒' | '−' => "-"
+    '―' => "—"
+    '′' | 'ʼ' => "'"
+    '\u{2044}' => "/"
+    'ł' => "l"
+    'Ł' => "L"
+    'đ' => "d"
+    'Đ' => "D"
+    'ı' => "i"
+    else => none
+  }
+}
+
+test "a character that the font lacks gets a stand-in" {
+  expect spell("“Cafe\u{301}”—½") == "“Café”—½"
+  expect spell("Dvořák, Łódź, ﬁne ⅓") == "Dvorák, Lódz, fine 1/3"
+  expect spell("Λόγος soft\u{ad}ly") == "Logos softly"
+  expect spell("a→b") == "a[U+2192]b"
+}

@@ -3,10 +3,14 @@ import cli
 import io
 import system
 import ./commands
+import ./output
 import ./shelf
 
 // Prepares the next portion of your book in large print.
-data Options { command: Command? }
+data Options {
+  text: Bool,  // show the pages here as plain text, instead of making a PDF
+  command: Command?,
+}
 
 Options is cli.Cli { command as "COMMAND" }
 
@@ -15,10 +19,11 @@ type Command =
   | next                  // prepare the next portion, as `reading` alone does
 
 fn run(options: Options) {
+  medium: output.Medium = if options.text { :text } else { :pdf }
   _lock = shelf.lock()
   match options.command else Command.next {
     :open(file) => commands.open(file.path())
-    :next => commands.next()
+    :next => commands.next(medium)
   }
 }
 

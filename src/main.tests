@@ -1,5 +1,7 @@
 // These tests run the real main on a simulated machine.
-import server/scenarios { CommandResult, read_file, run_command, write_file }
+import server/scenarios {
+  CommandResult, check_concurrent, read_file, run_command, start_command, write_file,
+}
 
 // Makes a book in which every sentence has its own number, with seven to a paragraph.
 fn numbered_book(first: Int, last: Int) -> Text {
@@ -42,7 +44,7 @@ fn new_words(portion: Str) -> Text {
   copy (text.cut_text("[New reading] ").1 else text).trim_suffix(" [End of the book]")
 }
 
-fn read_next() -> Text { new_words(say("next")) }
+fn read_next() -> Text { new_words(say("--text")) }
 
 test "successive portions have the whole book, and then it's finished" with scenarios {
   with_book(() => {
@@ -86,5 +88,49 @@ test "a damaged shelf is reported and isn't overwritten" with scenarios {
     write_file("home/.local/state/reading/shelf.json", "oops")
     expect refusal("open book.txt").contains("Your saved place can't be read")
     expect read_file("home/.local/state/reading/shelf.json") == "oops"
+  })
+}
+
+test "the bare command makes a PDF, and says where" with scenarios {
+  with_book(() => {
+    expect say("")
+      == "Ready to print: 4 pages in home/large-print.pdf\nYou are 32% of the way through.\n"
+    expect read_file("home/large-print.pdf") is some(file)
+      and file.contains("(This is sentence n1 here.")
+  })
+}
+
+test "the reader is told of letters that the font lacks" with scenarios {
+  with_book(() => {
+    write_file("greek.txt", "He said λόγος.")
+    _ = say("open greek.txt")
+    expect say("").contains("Some letters had to be respelled")
+    expect read_file("home/large-print.pdf") is some(file) and file.contains("(He said logos.)")
+  })
+}
+
+test "the place stays if the pages can't be delivered" with scenarios {
+  with_book(() => {
+    write_file("home/large-print.pdf/in-the-way", "")
+    expect refusal("").contains("large-print.pdf")
+
+    process = start_command("--text")
+    process.close_output()
+    expect process.wait_for_exit(1m) == 1
+    expect read_next().starts_with("This is sentence n1 here.")
+  })
+}
+
+table Concurrent | arguments: Str {
+  next           | "next"
+  open           | "open other.txt"
+}
+
+test "two commands at once act as if one ran after the other" with scenarios {
+  first = each(Concurrent.all)
+  second = each(Concurrent.all)
+  with_book(() => {
+    write_file("other.txt", "Once upon a time.")
+    check_concurrent(first.arguments, second.arguments)
   })
 }

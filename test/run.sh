@@ -10,4 +10,5 @@ printf 'It was a dark night.\n' > book.txt
 # The book is found again from another folder.
 mkdir elsewhere
 cd elsewhere
-"$PROGRAM" | grep -q 'It was a dark night.'
+"$PROGRAM" > said
+grep -q '(It was a dark night.)' "$HOME/large-print.pdf"

@@ -1,0 +1,27 @@
+// Hands finished pages to the reader.
+import io
+import settings
+import ./book { Word }
+import ./font
+import ./pages { Page, Style }
+import ./pdf
+
+pub type Medium = pdf | text
+
+// Returns the words as the medium will show them, since that's what has to be measured.
+pub fn Medium.spell(self, words: [Word]) -> List<Word> {
+  if self == :text { return copy words }
+  words.map(word => Word { ..word, text: font.spell(word.text) })
+}
+
+// It's always the same file, so that the reader never has to look for it.
+pub fn pdf_path() -> Path {
+  settings.path("HOME/large-print.pdf") else fail settings.invalid("HOME", "it isn't set")
+}
+
+pub fn deliver(sheets: [Page], style: Style, medium: Medium) {
+  match medium {
+    :pdf => io.save(pdf_path(), pdf.render(sheets, style))
+    :text => io.write_stdout(pages.as_text(sheets))
+  }
+}

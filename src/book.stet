@@ -1,5 +1,6 @@
 // A book as a list of words, each of which knows what kind of break follows it.
 import unicode
+import ./lines { Line }
 import ./sentences
 
 // The break after a word. A portion may end at any but `:midsentence`.
@@ -45,8 +46,10 @@ pub fn quote(words: [Word]) -> Text { words.map(word => word.text).join(" ") }
 
 type Paragraph = List<Text> where it.size > 0
 
-pub fn parse(text: Str) -> List<Word> {
-  paragraphs = paragraphs_of(text.lines())
+pub fn parse(text: Str) -> List<Word> { of_lines(lines.split(text)) }
+
+pub fn of_lines(source: [Line]) -> List<Word> {
+  paragraphs = paragraphs_of(source)
   var words = List<Word>()
   for at, paragraph in paragraphs {
     follows_break = words.last()?.pause != :midsentence
@@ -107,47 +110,71 @@ fn is_heading(paragraph: [Text]) -> Bool {
   names_section or not paragraph.any(word => sentences.has_lower_case(word))
 }
 
-// Control characters count as spaces, so that none reaches a terminal or a printer.
-pub fn words_in(line: Str) -> List<Str> {
-  parts = unicode.split_where(line, c => c.is_space() or c < ' ' or c is '\u{7f}'..='\u{9f}')
-  parts.filter(part => not part.is_empty())
-}
-
 // A line longer than this wasn't wrapped by a typist, so it's a paragraph by itself.
 const longest_wrapped_line = 150
 
-fn indent_of(line: Str) -> Int { line.size - line.trim_start().size }
+fn paragraphs_of(source: [Line]) -> List<Paragraph> {
+  var vocabulary = Set<Text>()
+  for line in source {
+    for word in lines.words_in(line.text) { _ = vocabulary.add(vocabulary_key(word)) }
+  }
 
-// A paragraph begins after a blank line, or at an indent, or after a line that wasn't wrapped. But
-// it carries on if the words plainly do, as they do in a file that's double-spaced.
-fn paragraphs_of(lines: [Str]) -> List<Paragraph> {
-  var paragraphs = List<Paragraph>(), current = List<Text>(), previous: Str = ""
-  var follows_blank = false
-  for line in lines {
-    words = words_in(line)
-    if words.is_empty() {
-      follows_blank = true
-      continue
-    }
-
-    looks_new = follows_blank
-      or indent_of(line) > indent_of(previous)
-      or previous.char_count() > longest_wrapped_line
-    if looks_new and not current.is_empty() and not carries_on(current, words[0]) {
+  var paragraphs = List<Paragraph>(), current = List<Text>()
+  for at, line in source {
+    words = lines.words_in(line.text).map(word => copy word)
+    if at > 0 and begins_paragraph(line, words, source[at - 1], current) {
       paragraphs.push(replace(edit current, []))
     }
 
-    for word in words { current.push(word) }
-    previous = line
-    follows_blank = false
+    add_line(edit current, words, vocabulary)
   }
 
   if not current.is_empty() { paragraphs.push(current) }
   paragraphs
 }
 
-fn carries_on(paragraph: [Text], next: Str) -> Bool {
-  sentences.starts_in_lower_case(next)
-    and not sentences.ends_paragraph_before(paragraph[paragraph.size - 1], next)
-    and not is_heading(paragraph)
+fn begins_paragraph(line: Line, words: [Text], previous: Line, so_far: [Text]) -> Bool {
+  last = so_far[so_far.size - 1]
+
+  // An old page could end anywhere, so the space around its edge says nothing.
+  if line.gap == :page {
+    return sentences.ends_before(last, words[0])
+      or is_heading(so_far)
+      or sentences.ends_paragraph_before(last, words[0]) and is_heading(words)
+  }
+
+  looks_new = line.gap == :blank
+    or indent_of(line.text) > indent_of(previous.text)
+    or previous.text.char_count() > longest_wrapped_line
+
+  // In a file that's double-spaced, every line looks new.
+  carries_on =
+    sentences.starts_in_lower_case(words[0]) and not sentences.ends_paragraph_before(last, words[0])
+  looks_new and (not carries_on or is_heading(so_far))
 }
+
+fn indent_of(line: Str) -> Int { line.size - line.trim_start().size }
+
+// Adds a line to its paragraph. A word that the old layout split across two lines is made whole,
+// and keeps its hyphen unless the book has the word elsewhere without one.
+fn add_line(edit paragraph: List<Text>, words: [Text], vocabulary: Set<Text>) {
+  if edit paragraph.last() is some(last) and is_split(last, words[0]) {
+    whole = last.trim_suffix("-") + words[0]
+    last = if vocabulary.has(vocabulary_key(whole)) { whole } else { last + words[0] }
+    paragraph.extend(words[1..])
+  } else {
+    paragraph.extend(words)
+  }
+}
+
+// A hyphen may also be left hanging on purpose, as in "pre- and postwar".
+fn is_split(first: Str, second: Str) -> Bool {
+  first.strip_suffix("-") is some(stem)
+    and stem.chars.last() is some(before)
+    and unicode.is_letter(before)
+    and second.chars.first() is some(after)
+    and unicode.is_lower(after)
+    and second is not "and" | "or" | "to"
+}
+
+fn vocabulary_key(word: Str) -> Text { unicode.lower(sentences.bare(word)) }

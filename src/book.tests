@@ -59,6 +59,19 @@ test "an indent or a long line makes a paragraph" {
   expect marked("{long}\nWe left.") == "{long} <p> We left. <c>"
 }
 
+test "a sentence carries on over the edge of an old page" {
+  expect marked("He met\n\n\u{c}\n  Ann.") == "He met Ann. <c>"
+  expect marked("He met J.\n\u{c}Smith.") == "He met J. Smith. <c>"
+  expect marked("So did I.\n\u{c}CHAPTER 2\n\nRain.") == "So did I. <c> CHAPTER 2 <h> Rain. <c>"
+}
+
+test "a word that was split across lines is made whole" {
+  expect marked("Morning came, a grey morn-\ning, half-\nlit.")
+    == "Morning came, a grey morning, half-lit. <c>"
+  expect marked("The pre-\nand postwar years--\nall gone.")
+    == "The pre- and postwar years-- all gone. <c>"
+}
+
 expect parse(" \n\t\n").is_empty()
 expect marked("a\u{1b}b\u{a0}c\r\nd") == "a b c d <c>"
 

@@ -96,13 +96,14 @@ const section_words: List<Text> = [
 
 pub fn is_section_word(word: Str) -> Bool { section_words.has(unicode.lower(sentences.bare(word))) }
 
+pub fn is_speech(text: Str) -> Bool { ["\"", "'", "“", "‘"].any(mark => text.starts_with(mark)) }
+
 // A heading is a few words, either all in capitals or beginning like "Chapter 3" or "Part Two".
 fn is_heading(paragraph: [Text]) -> Bool {
   [first, ..] = paragraph else return false
   last = paragraph[paragraph.size - 1]
   runs_on = [",", ";", ":", "-", "—"].any(mark => last.ends_with(mark))
-  is_speech = ["\"", "'", "“", "‘"].any(mark => first.starts_with(mark))
-  if paragraph.size > 12 or runs_on or is_speech { return false }
+  if paragraph.size > 12 or runs_on or is_speech(first) { return false }
 
   names_section = is_section_word(first)
     and paragraph.get(1) is some(number)

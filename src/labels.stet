@@ -1,0 +1,78 @@
+// Reads one line as a page header, if it could be one.
+import unicode
+import ./book
+import ./lines
+import ./sentences
+
+// A line with a number at one end, such as "12   MOBY DICK", "Page 3 of 9" or "- 7 -".
+pub data Numbered {
+  title: Text,  // The other words, in lower case.
+  number: u16,
+  says_page: Bool,
+  is_spread: Bool,  // A wide space sets the number off.
+}
+
+const longest_label = 14
+
+// The number after one of these isn't a page's, even if it keeps rising.
+const counted_things: List<Text> = [
+  "day", "exercise", "fig", "figure", "footnote", "hymn", "illustration", "lesson", "no", "note",
+  "plate", "poem", "psalm", "sonnet", "step", "story", "table", "week",
+]
+
+fn is_counted(word: Str) -> Bool { book.is_section_word(word) or counted_things.has(word) }
+
+fn tokens_of(line: Str) -> List<Text> {
+  parts = unicode.split_where(line, c => not sentences.is_letter_or_digit(c))
+  parts.filter(part => not part.is_empty()).map(part => unicode.lower(part))
+}
+
+fn number_in(token: Str) -> u16? { u16.of(try token.parse_digits(10)) }
+
+fn is_spread_after(text: Str) -> Bool { text.starts_with("   ") or text.starts_with("\t") }
+fn is_spread_before(text: Str) -> Bool { text.ends_with("   ") or text.ends_with("\t") }
+
+// Says whether the line reads like part of the story, and not like a title.
+fn is_prose(line: Str) -> Bool {
+  text = unicode.trim(line)
+  book.is_speech(text)
+    or sentences.starts_in_lower_case(text)
+    or sentences.has_lower_case(text) and (sentences.has_stop(text) or text.ends_with(","))
+}
+
+pub fn numbered(line: Str) -> Numbered? {
+  words = lines.words_in(line)
+  tokens = tokens_of(line)
+  if tokens.is_empty() or words.size > longest_label { return none }
+
+  trimmed = line.trim()
+  spread_left = number_in(tokens[0]) is not none and is_spread_after(trimmed.trim_prefix(words[0]))
+  spread_right = is_spread_before(trimmed.trim_suffix(words[words.size - 1]))
+  page_word = tokens.find_last_where(token => token is "page" | "pg")
+  after_page_word = if page_word is some(at) { tokens.get(at + 1) } else { none }
+  page_number = number_in(after_page_word else "")
+  last = number_in(tokens[tokens.size - 1])
+  number = try (page_number else (if spread_left { none } else { last }) else number_in(tokens[0]))
+
+  says_page = page_number is not none
+  is_spread = spread_left or spread_right and last is not none
+  title = tokens.filter(
+    token => number_in(token) is none and not (says_page and token is "page" | "pg" | "of")
+  )
+  if not title.is_empty() and title.all(is_counted) and not says_page { return none }
+  if is_prose(line) and not is_spread and not (title.is_empty() and not sentences.has_stop(line)) {
+    return none
+  }
+
+  Numbered { title: title.join(" "), number, says_page, is_spread }
+}
+
+// Returns the line's words if it could be a title that's repeated on every page.
+pub fn title(line: Str) -> Text? {
+  words = lines.words_in(line)
+  tokens = tokens_of(line)
+  is_caption = tokens.size == 1 and is_counted(tokens[0])
+  has_letter = line.chars.any(c => unicode.is_letter(c))
+  if words.size > longest_label or is_caption or not has_letter or is_prose(line) { return none }
+  words.join(" ")
+}

@@ -1,0 +1,189 @@
+// Finds the headers, footers and page numbers that a book's old pages left in its text. A header
+// that stays is a nuisance, but a line that's wrongly removed is lost, so looking like a header is
+// seldom enough. A line also has to recur in the way that pages do.
+import ./labels { Numbered }
+import ./lines { Line }
+import ./sentences
+
+// Returns the lines of the book itself, and the ones that were removed.
+pub fn remove(take source: List<Line>) -> (List<Line>, List<Line>) {
+  var kept = source, removed = List<Line>()
+
+  // Removing a page number shows where its page ended, which can give away a title beside it.
+  for _ in 0..2 {
+    found = find(kept)
+    var rest = List<Line>()
+    for at, line in kept {
+      if found.has(at) {
+        removed.push(line)
+      } else {
+        rest.push(Line { ..line, gap: if found.has(at - 1) { :page } else { line.gap } })
+      }
+    }
+
+    kept = rest
+  }
+
+  (kept, removed.sorted_by(line => line.number))
+}
+
+// Where a line stands among the others.
+data Spot {
+  at: Int,
+  line_number: Int,
+  offset: Int,  // In bytes of text.
+  page: Int,
+  is_at_edge: Bool,
+  stands_alone: Bool,
+  interrupts: Bool,  // A sentence plainly runs from the line before it to the line after.
+  follows_stop: Bool,
+}
+
+fn spots_of(source: [Line]) -> List<Spot> {
+  is_paged = source.any(line => line.gap == :page)
+  var spots = List<Spot>(), offset = 0, page = 0
+  for at, line in source {
+    if line.gap == :page { page += 1 }
+    is_outermost = at == 0 or at + 1 == source.size
+    next = source.get(at + 1)
+    follows_stop = at == 0 or sentences.has_stop(source[at - 1].text)
+    spots.push(Spot {
+      at,
+      line_number: line.number,
+      offset,
+      page,
+      is_at_edge: line.gap == :page or next?.gap == :page or is_paged and is_outermost,
+      stands_alone: line.gap != :adjacent and next?.gap != :adjacent,
+      interrupts: not follows_stop and sentences.starts_in_lower_case(next?.text else ""),
+      follows_stop,
+    })
+
+    offset += line.text.size
+  }
+
+  spots
+}
+
+fn find(source: [Line]) -> Set<Int> {
+  spots = spots_of(source)
+  var numbered = List<Candidate>(), titles = Map<Text, List<Spot>>()
+  for at, line in source {
+    if labels.numbered(line.text) is some(label) {
+      numbered.push(Candidate { spot: spots[at], label })
+    }
+
+    if labels.title(line.text) is some(title) { titles.get_or_insert(title, []).push(spots[at]) }
+  }
+
+  var found = page_numbers(numbered)
+  for _, repeats in titles { found.extend(running_title(repeats)) }
+  found
+}
+
+// The least text that a page holds, and the most that a few pages do, in bytes.
+const shortest_page = 150
+const longest_stride = 20_000
+
+// Pages that were typed on a fixed number of lines have at least this many. Stanzas have fewer.
+const shortest_typed_page = 30
+
+fn is_evenly_spaced(spots: [Spot]) -> Bool {
+  if spots.size < 3 { return false }
+  step = spots[1].line_number - spots[0].line_number
+  step >= shortest_typed_page
+    and every i in 1..spots.size { spots[i].line_number - spots[i - 1].line_number == step }
+}
+
+data Candidate { spot: Spot, label: Numbered }
+
+fn page_numbers(candidates: [Candidate]) -> Set<Int> {
+  var found = Set<Int>()
+  for run in rising_runs(candidates) {
+    if is_page_numbering(run) { found.extend(run.map(each => each.spot.at)) }
+  }
+
+  // A short chapter's title may head just one page, whose number fits in with its neighbors'.
+  var strays = List<Int>()
+  for i, each in candidates {
+    fits_in = candidates.get(i - 1) is some(before)
+      and found.has(before.spot.at)
+      and Int(before.label.number) + 1 == each.label.number
+      and each.spot.offset - before.spot.offset <= longest_stride
+      and (each.label.is_spread and before.label.is_spread or is_on_next_page(before, each))
+    is_plain = each.label.says_page and each.label.title.is_empty() and each.spot.stands_alone
+    if fits_in or is_plain { strays.push(each.spot.at) }
+  }
+
+  found.extend(strays)
+  found
+}
+
+// Groups the lines that have one title and numbers that rise. They may rise by up to four, since a
+// title is often on every other page, and a chapter's first page has none.
+fn rising_runs(candidates: [Candidate]) -> List<List<Candidate>> {
+  var runs = List<List<Candidate>>(), run_ending_with = Map<(Text, Int), Int>()
+  for each in candidates {
+    number = Int(each.label.number)
+    earlier =
+      [1, 2, 3, 4].filter_map(step => run_ending_with.get((each.label.title, number - step)))
+    nearest = earlier.first_where(at => {
+      last = runs[at][runs[at].size - 1]
+      last.label.number < number and each.spot.offset - last.spot.offset <= longest_stride
+    })
+
+    at = nearest else runs.size
+    if at == runs.size { runs.push([]) }
+    runs[at].push(each)
+    run_ending_with[(each.label.title, number)] = at
+  }
+
+  runs
+}
+
+// Numbered poems or chapters rise too. But they don't keep pace with the pages, and they never
+// interrupt a sentence.
+fn is_page_numbering(run: [Candidate]) -> Bool {
+  var certain = 0, likely = 0
+  for i in 1..run.size {
+    (before, each) = (run[i - 1], run[i])
+    is_far = each.spot.offset - before.spot.offset >= shortest_page
+    if before.label.says_page and each.label.says_page or is_on_next_page(before, each) {
+      certain += 1
+    } else if is_far and (each.label.is_spread or each.spot.interrupts) {
+      likely += 1
+    }
+  }
+
+  steps = run.size - 1
+  certain > 0 and certain * 2 >= steps
+    or steps >= 2 and (certain + likely) * 3 >= steps
+    or is_evenly_spaced(run.map(each => each.spot))
+}
+
+fn is_on_next_page(before: Candidate, after: Candidate) -> Bool {
+  pages_on = after.spot.page - before.spot.page
+  before.spot.is_at_edge
+    and after.spot.is_at_edge
+    and 0 < pages_on <= Int(after.label.number) - Int(before.label.number)
+}
+
+// Returns which of the repeats of one line are page headers. A speaker's name or a refrain is at a
+// page's edge only by chance, and so only now and then.
+fn running_title(repeats: [Spot]) -> List<Int> {
+  at_edges = repeats.filter(spot => spot.is_at_edge)
+  alone = repeats.filter(spot => spot.stands_alone)
+  keeps_to_edges = at_edges.size * 3 >= repeats.size * 2
+    and any i in 2..at_edges.size { at_edges[i].page - at_edges[i - 2].page <= 4 }
+  interrupts_often = alone.size >= 3 and alone.count(spot => spot.interrupts) * 3 >= repeats.size
+
+  headers = if keeps_to_edges {
+    at_edges
+  } else if interrupts_often or is_evenly_spaced(alone) {
+    alone
+  } else {
+    return []
+  }
+
+  // The first time that it appears, it may be the real title of a story or a chapter.
+  headers.filter(spot => spot.at != repeats[0].at or not spot.follows_stop).map(spot => spot.at)
+}

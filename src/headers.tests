@@ -1,0 +1,91 @@
+import ./book
+
+fn removed_from(text: Str) -> List<Text> {
+  remove(lines.split(text)).1.map(line => copy line.text.trim())
+}
+
+fn words_left_in(text: Str) -> Text { book.quote(book.of_lines(remove(lines.split(text)).0)) }
+
+const filler = "the road went on over the hill and down to the sea,\n".repeat(4)
+
+// The text of a page that begins and ends in the middle of a sentence, and of one that doesn't.
+const broken_page = "{filler}and they came to\n"
+const whole_page = "Then {filler}and that was all.\n"
+
+fn joined(count: Int, page: fn(Int) -> Text) -> Text {
+  List.filled_by(count, i => page(i + 1)).join("")
+}
+
+test "a title and a number at the edges of form-fed pages are removed" {
+  text = joined(3, n => "THE LONG WALK\n\n{broken_page}\n{n}\n\u{c}")
+  expect removed_from(text) == ["1", "THE LONG WALK", "2", "THE LONG WALK", "3"]
+  expect words_left_in(text) == "THE LONG WALK " + broken_page.repeat(3).words().list().join(" ")
+}
+
+test "numbered headers are removed without form feeds" {
+  expect removed_from(joined(3, n => "\nPage {n}\n\n{whole_page}")).size == 3
+  expect removed_from(joined(3, n => "Emma - Page {n} of 3\nShe left.\n")).size == 3
+  expect removed_from(joined(3, n => "\nEMMA       {n}\n\n{whole_page}")).size == 3
+  expect removed_from(joined(3, n => "\nEMMA {n}\n\n{broken_page}")).size == 3
+  expect removed_from(joined(3, n => "\n- {n} -\n\n{broken_page}")).size == 3
+}
+
+test "left and right pages may have different titles" {
+  text = joined(7, n => {
+    header = if n % 2 == 1 {
+      "{n}     EMMA"
+    } else if n < 6 {
+      "BOX HILL     {n}"
+    } else {
+      "END     {n}"
+    }
+
+    "\n{header}\n\n{whole_page}"
+  })
+
+  expect removed_from(text).size == 7
+}
+
+test "a title is found beside a page number, inside sentences, or at a fixed spacing" {
+  expect removed_from(joined(4, n => "{whole_page}\nPage {n}\n\nEmma\n\n"))
+      .count(line => line == "Emma")
+    == 3  // The first is kept, since it could be the real title.
+  expect removed_from(joined(4, _ => "{broken_page}\nEMMA\n\n") + "the end.").size == 4
+  expect removed_from(joined(4, _ => "EMMA\n\n{whole_page.repeat(8)}\n")).size == 3
+}
+
+test "the book's own repeated and numbered lines stay" {
+  expect removed_from(
+    each(
+      joined(5, n => "\u{c}CHAPTER {n}\n\n{whole_page}"),
+      joined(5, n => "\n{n}\n\n{whole_page}"),
+      joined(5, n => "\u{c}Recipe {n}\n\n{whole_page}\u{c}{whole_page}"),
+      joined(5, n => "{broken_page}\n[Illustration: FIG. {n}.]\n\n"),
+      joined(5, n => "Room     {n}\n"),
+      joined(5, n => "This is sentence {n}.\n\u{c}"),
+      joined(5, _ => "{whole_page}\nQuoth the Raven, Nevermore.\n\u{c}"),
+      joined(5, _ => "{whole_page}\nCHORUS\n\n"),
+      joined(5, _ => "{whole_page}\n* * *\n\u{c}"),
+      joined(5, _ => "\u{c}" + "HAMLET.\nWho is there?\n\nGHOST.\nIt is I.\n\n".repeat(3)),
+    )
+  ).is_empty()
+}
+
+table Piece | text: Str {
+  title     | "EMMA\n"
+  one       | "Page 1\n"
+  two       | "2\n"
+  three     | "EMMA    3\n"
+  prose     | "it was a fine day.\n"
+  blank     | "\n"
+  feed      | "\u{c}"
+}
+
+test "each line is either kept or removed, and prose is always kept" (pieces: List<Piece>) {
+  source = lines.split(pieces.map(piece => piece.text).join(""))
+  (kept, removed) = remove(source)
+  expect kept.map(line => line.number).is_sorted()
+  expect (kept + removed).sorted_by(line => line.number).map(line => line.text)
+    == source.map(line => line.text)
+  expect not removed.any(line => line.text.contains("fine day"))
+}

@@ -4,6 +4,8 @@ import io
 import ./book { Word }
 import ./bookmark { Bookmark, Span }
 import ./font
+import ./headers
+import ./lines
 import ./output { Medium }
 import ./shelf { Entry }
 import ./sitting
@@ -11,18 +13,18 @@ import ./source
 
 const no_book = "No book is open yet. Type: reading open FILE"
 
-pub fn open(file: Path) {
+pub fn open(file: Path, keeps_headers: Bool) {
   path = io.real_path(file)
-  words = source.read_book(path)
+  words = source.read_book(path, keeps_headers)
   var saved = shelf.load()
   entry = if saved.books.find_where(known => known.path == path) is some(at) {
     saved.books.remove(at)
   } else {
-    Entry { path, bookmark: Bookmark() }
+    Entry { path, keeps_headers, bookmark: Bookmark() }
   }
 
   place = entry.bookmark.place
-  saved.books.push(entry)
+  saved.books.push(Entry { ..entry, keeps_headers })
   shelf.save(saved)
   Console.print("The book is open. {progress(place, words.size)}")
 }
@@ -33,7 +35,7 @@ pub fn next(medium: Medium) {
 
   var saved = shelf.load()
   edit entry = saved.books.last() else fail error.other(no_book)
-  words = source.read_book(entry.path)
+  words = source.read_book(entry.path, entry.keeps_headers)
   spelled = medium.spell(words)
   span = entry.bookmark.take_portion(spelled, saved.preferences)
     else return io.print_error("You have finished this book.")
@@ -50,6 +52,17 @@ fn announce(page_count: Int, words: [Word], span: Span) {
   if words[span.start..span.end].any(word => font.needs_stand_in(word.text)) {
     Console.print("Some letters had to be respelled for printing. --text shows them as they are.")
   }
+}
+
+pub fn list_headers() {
+  saved = shelf.load()
+  entry = saved.books.last() else fail error.other(no_book)
+  removed = if entry.keeps_headers { [] } else { headers.remove(source.read_lines(entry.path)).1 }
+  for line in removed {
+    Console.print("Line {line.number}: {lines.words_in(line.text).join(" ")}")
+  }
+
+  Console.print("{removed.size.with_noun("line is", "lines are")} left out as page headers.")
 }
 
 fn progress(place: Size, size: Size) -> Text {

@@ -15,15 +15,23 @@ data Options {
 Options is cli.Cli { command as "COMMAND" }
 
 type Command =
-  | open(file: cli.File)  // choose a book, which is a plain text file
-  | next                  // prepare the next portion, as `reading` alone does
+  | open(file: cli.File, Open)  // choose a book, which is a plain text file
+  | next                        // prepare the next portion, as `reading` alone does
+  | headers                     // list the lines that are left out as old page headers
+
+data Open {
+  keep_headers: Bool,  // leave every line in, even old page headers
+}
+
+Open is cli.Cli
 
 fn run(options: Options) {
   medium: output.Medium = if options.text { :text } else { :pdf }
   _lock = shelf.lock()
   match options.command else Command.next {
-    :open(file) => commands.open(file.path())
+    :open(file, open) => commands.open(file.path(), open.keep_headers)
     :next => commands.next(medium)
+    :headers => commands.list_headers()
   }
 }
 

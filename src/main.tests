@@ -121,6 +121,27 @@ test "the place stays if the pages can't be delivered" with scenarios {
   })
 }
 
+const paged_book = "They walked over\n\nPage 1\n\u{c}the hill and into\n\nPage 2\n\u{c}London.\n"
+
+test "old page headers are left out, and can be listed" with scenarios {
+  with_book(() => {
+    write_file("paged.txt", paged_book)
+    _ = say("open paged.txt")
+    expect read_next() == "They walked over the hill and into London."
+    expect say("headers")
+      == "Line 3: Page 1\nLine 6: Page 2\n2 lines are left out as page headers.\n"
+  })
+}
+
+test "they can be kept" with scenarios {
+  with_book(() => {
+    write_file("paged.txt", paged_book)
+    _ = say("open paged.txt --keep-headers")
+    expect read_next() == one_line(paged_book.replace("\u{c}", ""))
+    expect say("headers") == "0 lines are left out as page headers.\n"
+  })
+}
+
 table Concurrent | arguments: Str {
   next           | "next"
   open           | "open other.txt"

@@ -6,7 +6,7 @@ import settings
 import ./bookmark { Bookmark }
 import ./sitting { Preferences }
 
-pub data Entry { path: Text, bookmark: Bookmark }
+pub data Entry { path: Text, keeps_headers: Bool, bookmark: Bookmark }
 
 // The current book is the last one.
 pub data Shelf { preferences: Preferences = Preferences {}, books: List<Entry> = [] }

@@ -3,13 +3,19 @@ import error
 import io
 import system
 import ./book { Word }
+import ./headers
+import ./lines { Line }
 import ./windows_1252
 
 // The path is one that the reader gave to `open`, now or in an earlier run.
-pub fn read_book(path: Str) -> List<Word> {
+pub fn read_lines(path: Str) -> List<Line> {
   contents = io.read(system.any_path(path))
-  text = decode(contents) else fail error.other("{path} isn't a plain text file.")
-  words = book.parse(text)
+  lines.split(decode(contents) else fail error.other("{path} isn't a plain text file."))
+}
+
+pub fn read_book(path: Str, keeps_headers: Bool) -> List<Word> {
+  every_line = read_lines(path)
+  words = book.of_lines(if keeps_headers { every_line } else { headers.remove(every_line).0 })
   if words.is_empty() { fail error.other("{path} has no words in it.") }
   words
 }

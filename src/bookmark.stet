@@ -1,7 +1,8 @@
 // The reader's place in a book. It counts words, so it knows nothing of type sizes or pages.
 import json { Json }
 import ./book { Word, can_stop_at }
-import ./sitting { Preferences }
+import ./preferences { Preferences }
+import ./sitting
 
 // The words `start..end` of a book.
 pub data Span { start: Size, end: Size }

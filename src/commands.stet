@@ -7,6 +7,7 @@ import ./font
 import ./headers
 import ./lines
 import ./output { Medium }
+import ./preferences { Change }
 import ./shelf { Entry }
 import ./sitting
 import ./source
@@ -52,6 +53,20 @@ fn announce(page_count: Int, words: [Word], span: Span) {
   if words[span.start..span.end].any(word => font.needs_stand_in(word.text)) {
     Console.print("Some letters had to be respelled for printing. --text shows them as they are.")
   }
+}
+
+pub fn adjust(change: Change) {
+  // No change of type size, width, paper or length moves the place in any book.
+  claim before shelf.save(now) {
+    last shelf.load returned was and identical(now.books, was.books)
+  }
+
+  claim never uses files except [shelf.load, shelf.save]
+
+  var saved = shelf.load()
+  saved.preferences.apply(change)
+  shelf.save(saved)
+  Console.print(saved.preferences.describe())
 }
 
 pub fn list_headers() {

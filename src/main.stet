@@ -4,6 +4,8 @@ import io
 import system
 import ./commands
 import ./output
+import ./pages { Paper, TypeSize, Width }
+import ./preferences { PageCount }
 import ./shelf
 
 // Prepares the next portion of your book in large print.
@@ -17,6 +19,12 @@ Options is cli.Cli { command as "COMMAND" }
 type Command =
   | open(file: cli.File, Open)  // choose a book, which is a plain text file
   | next                        // prepare the next portion, as `reading` alone does
+  | tired                       // make the portions shorter
+  | rested                      // make them longer
+  | pages(count: PageCount)     // set how many pages a portion may have
+  | size(points: TypeSize)      // set the type size
+  | width(characters: Width?)   // limit a line's length, or with no number, use the full width
+  | paper(name: Paper)          // choose a4 or letter
   | headers                     // list the lines that are left out as old page headers
 
 data Open {
@@ -31,6 +39,12 @@ fn run(options: Options) {
   match options.command else Command.next {
     :open(file, open) => commands.open(file.path(), open.keep_headers)
     :next => commands.next(medium)
+    :tired => commands.adjust(:tired)
+    :rested => commands.adjust(:rested)
+    :pages(count) => commands.adjust(:pages(count))
+    :size(points) => commands.adjust(:size(points))
+    :width(characters) => commands.adjust(:width(characters))
+    :paper(name) => commands.adjust(:paper(name))
     :headers => commands.list_headers()
   }
 }

@@ -41,7 +41,8 @@ fn one_line(text: Str) -> Text { text.words().list().join(" ") }
 // Returns a portion's words, without its recap, its marks and its page numbers.
 fn new_words(portion: Str) -> Text {
   text = one_line(portion.split('\u{c}').map(page => page.trim_end().cut_last('\n').0).join(" "))
-  copy (text.cut_text("[New reading] ").1 else text).trim_suffix(" [End of the book]")
+  whole = text.replace("- ", "")  // No test book has a hyphen of its own.
+  copy (whole.cut_text("[New reading] ").1 else whole).trim_suffix(" [End of the book]")
 }
 
 fn read_next() -> Text { new_words(say("--text")) }
@@ -142,7 +143,57 @@ test "they can be kept" with scenarios {
   })
 }
 
+test "tiredness shortens the next portion" with scenarios {
+  with_book(() => {
+    expect say("").starts_with("Ready to print: 4 pages")
+    expect say("tired") == "Up to 3 pages a sitting.\n24 point type on A4 paper, full width.\n"
+    expect say("").starts_with("Ready to print: 3 pages")
+    expect say("rested").starts_with("Up to 4 pages")
+  })
+}
+
+test "a setting that's out of range is refused" with scenarios {
+  with_book(() => {
+    for arguments in ["size 11", "size 145", "size big", "width 1", "pages 0", "paper a3"] {
+      expect run_command(arguments).exit_code == 2
+    }
+  })
+}
+
+table Adjustment | arguments: Str | width: Int? = none {
+  small          | "size 12"
+  large          | "size 48"
+  huge           | "size 144"
+  narrow         | "width 9"      | 9
+  medium         | "width 25"     | 25
+  letter         | "paper letter"
+  one_page       | "pages 1"
+  tired          | "tired"
+  rested         | "rested"
+}
+
+test "whatever is adjusted between portions, they carry on word for word" (
+  adjustments: [Adjustment; 4],
+) with scenarios {
+  with_book(() => {
+    write_file("long.txt", numbered_book(1, 3000))
+    _ = say("open long.txt")
+    var seen = "", width = 1000
+    for adjustment in adjustments {
+      _ = say(adjustment.arguments)
+      width = adjustment.width else width
+      portion = say("--text")
+      expect portion.replace("\u{c}", "").lines().all(line => line.char_count() <= width)
+      seen.add(new_words(portion) + " ")
+      expect seen.ends_with(" here. ")
+    }
+
+    expect one_line(numbered_book(1, 3000)).starts_with(seen)
+  })
+}
+
 table Concurrent | arguments: Str {
+  tired          | "tired"
   next           | "next"
   open           | "open other.txt"
 }

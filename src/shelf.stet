@@ -4,7 +4,7 @@ import io
 import json { Json }
 import settings
 import ./bookmark { Bookmark }
-import ./sitting { Preferences }
+import ./preferences { Preferences }
 
 pub data Entry { path: Text, keeps_headers: Bool, bookmark: Bookmark }
 

@@ -2,13 +2,7 @@
 import ./book { Word }
 import ./pages { Page, Style }
 import ./portion
-
-// A sitting's length, which includes its recap.
-pub type HalfPages = Int where 1 <= it <= 2000
-
-pub data Preferences { style: Style = Style {}, length: HalfPages = 8 }
-
-fn Preferences.rows(self) -> Int { (@length * @style.rows_per_page()).ceil_div(2) }
+import ./preferences { Preferences }
 
 const longest_recap = 30
 const shortest_recap = 8

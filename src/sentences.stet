@@ -28,6 +28,22 @@ pub fn is_letter_or_digit(c: Char) -> Bool { unicode.is_letter(c) or unicode.is_
 // Returns the word without the punctuation around it.
 pub fn bare(word: Str) -> Str { unicode.trim_where(word, c => not is_letter_or_digit(c)) }
 
+// Returns the word's letters and digits, in lower case and without accents, with a space for the
+// punctuation between them. Editions differ in those things, and people don't remember them.
+pub fn plain(word: Str) -> Text {
+  var letters = ""
+  for c in unicode.nfkd(unicode.fold_full(bare(word))).chars {
+    if c is '\'' | '’' or unicode.char_width(c) == 0 { continue }
+    if is_letter_or_digit(c) {
+      letters.push_char(c)
+    } else if not letters.ends_with(" ") {
+      letters.push(' ')
+    }
+  }
+
+  letters
+}
+
 pub fn starts_in_lower_case(text: Str) -> Bool {
   bare(text).chars.first() is some(c) and unicode.is_lower(c)
 }
@@ -79,3 +95,5 @@ pub fn ends_paragraph_before(word: Str, next: Str) -> Bool {
     :full => true
   }
 }
+
+expect plain("“Don’t—Éva!”") == "dont eva" and plain("\"Don't--Eva") == "dont eva"

@@ -1,6 +1,7 @@
 // The reader's place in a book. It counts words, so it knows nothing of type sizes or pages.
 import json { Json }
 import ./book { Word, can_stop_at }
+import ./editions { Alignment }
 import ./preferences { Preferences }
 import ./sitting
 
@@ -12,6 +13,10 @@ pub type Bookmark { pub readonly place: Size = 0 }
 pub Bookmark is Json
 
 pub fn Bookmark.new() -> Bookmark { Bookmark {} }
+
+pub fn Bookmark.carried(self, alignment: Alignment) -> Bookmark {
+  Bookmark { place: alignment.carry(@place) }
+}
 
 // Moves past the next portion and returns it, or returns none at the end of the book.
 pub fn Bookmark.take_portion(edit self, words: [Word], preferences: Preferences) -> Span? {

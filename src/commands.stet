@@ -3,31 +3,55 @@ import error
 import io
 import ./book { Word }
 import ./bookmark { Bookmark, Span }
+import ./entry { Entry }
 import ./font
 import ./headers
 import ./lines
 import ./output { Medium }
 import ./preferences { Change }
-import ./shelf { Entry }
+import ./shelf
 import ./sitting
 import ./source
 
-const no_book = "No book is open yet. Type: reading open FILE"
+fn lost_place() -> error.Error {
+  error.other(
+    "The file has changed, and your place can't be found in it. To begin again, type: reading open FILE --restart"
+  )
+}
 
-pub fn open(file: Path, keeps_headers: Bool) {
+pub fn open(file: Path, keeps_headers: Bool, restarts: Bool) {
   path = io.real_path(file)
   words = source.read_book(path, keeps_headers)
   var saved = shelf.load()
-  entry = if saved.books.find_where(known => known.path == path) is some(at) {
-    saved.books.remove(at)
+  same_file = saved.books.find_where(known => known.path == path)
+  known_at = if restarts {
+    same_file
   } else {
-    Entry { path, keeps_headers, bookmark: Bookmark() }
+    same_file else saved.books.find_last_where(known => known.is_edition(words))
   }
 
-  place = entry.bookmark.place
-  saved.books.push(Entry { ..entry, keeps_headers })
+  earlier = known_at.map(at => saved.books.remove(at))
+  opened = if earlier is some(known) and not restarts {
+    Entry { ..known, path, keeps_headers }
+  } else {
+    Entry { path, keeps_headers, words: [], bookmark: Bookmark() }.with_place(words, Bookmark())
+  }
+
+  saved.books.push(opened)
   shelf.save(saved)
-  Console.print("The book is open. {progress(place, words.size)}")
+  if same_file is none and known_at is not none {
+    Console.print("You were reading this book in another file. To begin it again, add --restart")
+  }
+
+  found = opened.bookmark_in(words) else fail lost_place()
+  Console.print("The book is open. {progress(found.place, words.size)}")
+}
+
+// Reads the book afresh, and finds the place in it.
+fn resume(current: Entry) -> (List<Word>, Bookmark) {
+  words = source.read_book(current.path, current.keeps_headers)
+  found = current.bookmark_in(words) else fail lost_place()
+  (words, found)
 }
 
 pub fn next(medium: Medium) {
@@ -35,14 +59,14 @@ pub fn next(medium: Medium) {
   claim before shelf.save(_) { output.deliver returned _ }
 
   var saved = shelf.load()
-  edit entry = saved.books.last() else fail error.other(no_book)
-  words = source.read_book(entry.path, entry.keeps_headers)
+  var (words, mark) = resume(saved.current())
   spelled = medium.spell(words)
-  span = entry.bookmark.take_portion(spelled, saved.preferences)
+  span = mark.take_portion(spelled, saved.preferences)
     else return io.print_error("You have finished this book.")
 
   sheets = sitting.compose(spelled, span.start, span.end, saved.preferences)
   output.deliver(sheets, saved.preferences.style, medium)
+  saved.keep_place(words, mark)
   shelf.save(saved)
   if medium == :pdf { announce(sheets.size, words, span) }
 }
@@ -71,8 +95,13 @@ pub fn adjust(change: Change) {
 
 pub fn list_headers() {
   saved = shelf.load()
-  entry = saved.books.last() else fail error.other(no_book)
-  removed = if entry.keeps_headers { [] } else { headers.remove(source.read_lines(entry.path)).1 }
+  current = saved.current()
+  removed = if current.keeps_headers {
+    []
+  } else {
+    headers.remove(source.read_lines(current.path)).1
+  }
+
   for line in removed {
     Console.print("Line {line.number}: {lines.words_in(line.text).join(" ")}")
   }

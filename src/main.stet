@@ -28,6 +28,7 @@ type Command =
   | headers                     // list the lines that are left out as old page headers
 
 data Open {
+  restart: Bool,       // begin at the beginning, even if you have read some of it
   keep_headers: Bool,  // leave every line in, even old page headers
 }
 
@@ -37,7 +38,7 @@ fn run(options: Options) {
   medium: output.Medium = if options.text { :text } else { :pdf }
   _lock = shelf.lock()
   match options.command else Command.next {
-    :open(file, open) => commands.open(file.path(), open.keep_headers)
+    :open(file, open) => commands.open(file.path(), open.keep_headers, open.restart)
     :next => commands.next(medium)
     :tired => commands.adjust(:tired)
     :rested => commands.adjust(:rested)

@@ -1,6 +1,6 @@
 // These tests run the real main on a simulated machine.
 import server/scenarios {
-  CommandResult, check_concurrent, read_file, run_command, start_command, write_file,
+  CommandResult, check_concurrent, read_file, remove_file, run_command, start_command, write_file,
 }
 
 // Makes a book in which every sentence has its own number, with seven to a paragraph.
@@ -189,6 +189,64 @@ test "whatever is adjusted between portions, they carry on word for word" (
     }
 
     expect one_line(numbered_book(1, 3000)).starts_with(seen)
+  })
+}
+
+// Returns the number of the last sentence in a portion of a numbered book.
+fn last_number(portion: Str) -> Int {
+  portion.trim_suffix(" here.").cut_last('n').1?.to_int() else panic("it ends with a sentence")
+}
+
+fn expect_next_is(number: Int) {
+  expect read_next().starts_with("This is sentence n{number} here.")
+}
+
+test "the place is kept when the file is edited and rewrapped" with scenarios {
+  with_book(() => {
+    last = last_number(read_next())
+    edited = "A new preface.\n\n" + numbered_book(1, 9) + numbered_book(30, 300)
+    write_file("book.txt", edited.replace(" sentence ", "\r\nsentence "))
+    expect_next_is(last + 1)
+  })
+}
+
+test "the place is kept when the book moves to another file" with scenarios {
+  with_book(() => {
+    last = last_number(read_next())
+    remove_file("book.txt")
+    expect refusal("").contains("no such file")
+    write_file("moved.txt", "A new preface.\n\n" + numbered_book(1, 300))
+    expect say("open moved.txt").starts_with("You were reading this book in another file.")
+    expect_next_is(last + 1)
+  })
+}
+
+test "a finished book carries on when more is added" with scenarios {
+  with_book(() => {
+    for _ in 0..4 { _ = read_next() }
+    write_file("book.txt", numbered_book(1, 310))
+    expect read_next() == one_line(numbered_book(301, 310))
+  })
+}
+
+test "a place that can't be found is reported, and kept until the file is put right"
+    with scenarios {
+  damaged = each(numbered_book(1, 20), "Quite another book. ".repeat(100))
+  with_book(() => {
+    last = last_number(read_next())
+    write_file("book.txt", damaged)
+    expect refusal("").contains("your place can't be found")
+    expect refusal("open book.txt").contains("your place can't be found")
+    write_file("book.txt", numbered_book(1, 300))
+    expect_next_is(last + 1)
+  })
+}
+
+test "a book can be begun again" with scenarios {
+  with_book(() => {
+    _ = read_next()
+    expect say("open book.txt --restart") == "The book is open. You are at the beginning.\n"
+    expect_next_is(1)
   })
 }
 

@@ -3,14 +3,24 @@ import error
 import io
 import json { Json }
 import settings
+import ./book { Word }
 import ./bookmark { Bookmark }
+import ./entry { Entry }
 import ./preferences { Preferences }
-
-pub data Entry { path: Text, keeps_headers: Bool, bookmark: Bookmark }
 
 // The current book is the last one.
 pub data Shelf { preferences: Preferences = Preferences {}, books: List<Entry> = [] }
 pub Shelf is Json { is_saved = true }
+
+pub fn Shelf.current(self) -> read Entry {
+  @books.last() else fail error.other("No book is open yet. Type: reading open FILE")
+}
+
+// Moves the place in the current book, whose words are now these.
+pub fn Shelf.keep_place(edit self, words: [Word], bookmark: Bookmark) {
+  edit current = @books.last() else panic("a book is open")
+  current = current.with_place(words, bookmark)
+}
 
 fn folder() -> Path {
   settings.path("XDG_STATE_HOME/reading")

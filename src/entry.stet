@@ -1,0 +1,38 @@
+// One of the reader's books.
+import json { Json }
+import ./book { Word }
+import ./bookmark { Bookmark }
+import ./editions
+
+// `words` are the ones that the bookmark counts. They're kept, to compare with the file as it is
+// now.
+pub data Entry { path: Text, keeps_headers: Bool, words: List<Text>, bookmark: Bookmark }
+  where bookmark.place <= words.size
+
+pub Entry is Json
+
+// Returns the bookmark for the book as it is now, or none if the place can't be found in it.
+pub fn Entry.bookmark_in(self, now: [Word]) -> Bookmark? {
+  // If the words haven't changed, nor has the place.
+  claim if texts_of(now) == @words { result is some(found) and found.place == @bookmark.place }
+
+  if texts_of(now) == @words { return @bookmark }
+  if @bookmark.place == 0 { return Bookmark() }
+  alignment = editions.align(@words, now)
+
+  // Different books can share a licence or a preface, so most of the shorter one has to match.
+  is_same_book = alignment.shared_words * 2 >= min(@words.size, now.size)
+  if not (is_same_book and alignment.has_surroundings(@bookmark.place)) { return none }
+  @bookmark.carried(alignment)
+}
+
+// Says whether another file is this book, moved or in a new edition, and not just a part of it.
+pub fn Entry.is_edition(self, other: [Word]) -> Bool {
+  editions.align(@words, other).shared_words * 4 > 3 * max(@words.size, other.size)
+}
+
+pub fn Entry.with_place(self, now: [Word], bookmark: Bookmark) -> Entry {
+  Entry { path: @path, keeps_headers: @keeps_headers, words: texts_of(now), bookmark }
+}
+
+fn texts_of(words: [Word]) -> List<Text> { words.map(word => word.text) }

@@ -18,6 +18,14 @@ pub fn Bookmark.carried(self, alignment: Alignment) -> Bookmark {
   Bookmark { place: alignment.carry(@place) }
 }
 
+// Moves to the start of the sentence that has the word `at`.
+pub fn Bookmark.go_to(edit self, words: [Word], at: Size) {
+  require at < words.size
+  claim @place <= at and (@place == 0 or can_stop_at(words, @place))
+
+  @place = book.sentence_start(words, at)
+}
+
 // Moves past the next portion and returns it, or returns none at the end of the book.
 pub fn Bookmark.take_portion(edit self, words: [Word], preferences: Preferences) -> Span? {
   // There's a portion for as long as any word is unread.

@@ -8,6 +8,7 @@ import ./font
 import ./headers
 import ./lines
 import ./output { Medium }
+import ./phrase
 import ./preferences { Change }
 import ./shelf
 import ./sitting
@@ -15,7 +16,7 @@ import ./source
 
 fn lost_place() -> error.Error {
   error.other(
-    "The file has changed, and your place can't be found in it. To begin again, type: reading open FILE --restart"
+    "The file has changed, and your place can't be found in it. Type reading back and a few words that you last read, or reading open FILE --restart"
   )
 }
 
@@ -77,6 +78,43 @@ fn announce(page_count: Int, words: [Word], span: Span) {
   if words[span.start..span.end].any(word => font.needs_stand_in(word.text)) {
     Console.print("Some letters had to be respelled for printing. --text shows them as they are.")
   }
+}
+
+pub type Direction = back | ahead
+
+pub fn seek(typed: Str, direction: Direction) {
+  var saved = shelf.load()
+  current = saved.current()
+  words = source.read_book(current.path, current.keeps_headers)
+  matches = phrase.find(words, typed)
+  first = matches.first() else fail error.other("Those words weren't found. Try fewer, or others.")
+  known = current.bookmark_in(words)
+
+  // If the place was lost, the first match is the one that can't skip anything.
+  at = if known is some(mark) { nearest(matches, words, mark.place, direction) } else { first }
+
+  var moved = copy known else Bookmark()
+  moved.go_to(words, at)
+  saved.keep_place(words, moved)
+  shelf.save(saved)
+  Console.print(whereabouts(words, moved.place))
+}
+
+fn nearest(matches: [Size], words: [Word], place: Size, direction: Direction) -> Size {
+  // Going back never moves the place forward.
+  claim if succeeds and direction == :back { result < place }
+
+  match direction {
+    :back => matches.last_where(at => at < place)
+      else fail error.other("Those words come later than your place. To go there, use reading skip")
+    :ahead => matches.first_where(at => book.sentence_start(words, at) > place)
+      else fail error.other("Those words don't come after your place. To go back, use reading back")
+  }
+}
+
+fn whereabouts(words: [Word], place: Size) -> Text {
+  if place == words.size { return progress(place, words.size) }
+  "{progress(place, words.size)}\nNext comes: {book.quote(words[place..].first_items(10))} ..."
 }
 
 pub fn adjust(change: Change) {

@@ -19,6 +19,8 @@ Options is cli.Cli { command as "COMMAND" }
 type Command =
   | open(file: cli.File, Open)  // choose a book, which is a plain text file
   | next                        // prepare the next portion, as `reading` alone does
+  | back(words: Phrase)         // go back to a phrase that you remember
+  | skip(words: Phrase)         // go forward to a phrase, as to get past a preface
   | tired                       // make the portions shorter
   | rested                      // make them longer
   | pages(count: PageCount)     // set how many pages a portion may have
@@ -26,6 +28,8 @@ type Command =
   | width(characters: Width?)   // limit a line's length, or with no number, use the full width
   | paper(name: Paper)          // choose a4 or letter
   | headers                     // list the lines that are left out as old page headers
+
+type Phrase = List<Text> where it.size > 0, "needs a few words from the book"
 
 data Open {
   restart: Bool,       // begin at the beginning, even if you have read some of it
@@ -40,6 +44,8 @@ fn run(options: Options) {
   match options.command else Command.next {
     :open(file, open) => commands.open(file.path(), open.keep_headers, open.restart)
     :next => commands.next(medium)
+    :back(words) => commands.seek(words.join(" "), :back)
+    :skip(words) => commands.seek(words.join(" "), :ahead)
     :tired => commands.adjust(:tired)
     :rested => commands.adjust(:rested)
     :pages(count) => commands.adjust(:pages(count))

@@ -250,6 +250,52 @@ test "a book can be begun again" with scenarios {
   })
 }
 
+test "a phrase takes the reader back to the start of its sentence" with scenarios {
+  with_book(() => {
+    _ = read_next()
+    expect say("back sentnce N30 here")
+      == "You are 9% of the way through.\nNext comes: This is sentence n30 here. This is sentence n31 here. ...\n"
+    expect_next_is(30)
+  })
+}
+
+test "a phrase that recurs is found nearest first" with scenarios {
+  with_book(() => {
+    last = last_number(read_next())
+    expect say("back this is").contains("Next comes: This is sentence n{last} here.")
+    _ = say("back this is")
+    expect_next_is(last - 1)
+  })
+}
+
+test "a phrase that isn't behind the reader leaves him where he is" with scenarios {
+  with_book(() => {
+    last = last_number(read_next())
+    expect refusal("back white whale").contains("weren't found")
+    expect refusal("back sentence n250 here").contains("later than your place")
+    expect refusal("skip sentence n2 here").contains("don't come after your place")
+    expect run_command("back").exit_code == 2
+    expect_next_is(last + 1)
+  })
+}
+
+test "he can skip ahead" with scenarios {
+  with_book(() => {
+    _ = say("skip n250")
+    expect_next_is(250)
+  })
+}
+
+test "a phrase recovers a place that was lost" with scenarios {
+  with_book(() => {
+    _ = read_next()
+    write_file("book.txt", numbered_book(1, 20) + numbered_book(200, 300))
+    expect refusal("").contains("your place can't be found")
+    _ = say("back n205")
+    expect_next_is(205)
+  })
+}
+
 table Concurrent | arguments: Str {
   tired          | "tired"
   next           | "next"

@@ -8,14 +8,21 @@ import ./sitting
 // The words `start..end` of a book.
 pub data Span { start: Size, end: Size }
 
+data Move { from: Size, was_portion: Bool }
+
 // `place` is the number of words that are behind the reader.
-pub type Bookmark { pub readonly place: Size = 0 }
+pub type Bookmark { pub readonly place: Size = 0, history: List<Move> = [] }
 pub Bookmark is Json
 
 pub fn Bookmark.new() -> Bookmark { Bookmark {} }
 
+pub fn Bookmark.is_within(self, size: Size) -> Bool {
+  @place <= size and @history.all(move => move.from <= size)
+}
+
 pub fn Bookmark.carried(self, alignment: Alignment) -> Bookmark {
-  Bookmark { place: alignment.carry(@place) }
+  history = @history.map(move => Move { ..move, from: alignment.carry(move.from) })
+  Bookmark { place: alignment.carry(@place), history }
 }
 
 // Moves to the start of the sentence that has the word `at`.
@@ -23,6 +30,7 @@ pub fn Bookmark.go_to(edit self, words: [Word], at: Size) {
   require at < words.size
   claim @place <= at and (@place == 0 or can_stop_at(words, @place))
 
+  @history.push(Move { from: @place, was_portion: false })
   @place = book.sentence_start(words, at)
 }
 
@@ -42,6 +50,30 @@ pub fn Bookmark.take_portion(edit self, words: [Word], preferences: Preferences)
 
   if @place >= words.size { return none }
   span = Span { start: @place, end: sitting.plan_end(words, @place, preferences) }
+  @history.push(Move { from: @place, was_portion: true })
   @place = span.end
   span
+}
+
+// Returns the portion that was just taken, or none if the place got here some other way.
+pub fn Bookmark.repeat_portion(edit self, words: [Word]) -> Span? {
+  require @place <= words.size
+  claim if result is some(span) {
+    span.start < span.end <= words.size and @place == span.end and can_stop_at(words, span.end)
+  }
+
+  // The place only moves if an edit to the book has left it inside a sentence.
+  claim if result is none or can_stop_at(words, old @place) { @place == old @place }
+
+  latest = try @history.last()
+  if not latest.was_portion or latest.from >= @place { return none }
+  @place = book.sentence_end(words, @place - 1)
+  Span { start: latest.from, end: @place }
+}
+
+// Takes back the latest move. Returns false if there's none.
+pub fn Bookmark.undo(edit self) -> Bool {
+  latest = @history.pop() else return false
+  @place = latest.from
+  true
 }

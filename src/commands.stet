@@ -55,15 +55,21 @@ fn resume(current: Entry) -> (List<Word>, Bookmark) {
   (words, found)
 }
 
-pub fn next(medium: Medium) {
+pub type Which = next | again
+
+pub fn prepare(which: Which, medium: Medium) {
   // The place is only saved once the pages have been made.
   claim before shelf.save(_) { output.deliver returned _ }
 
   var saved = shelf.load()
   var (words, mark) = resume(saved.current())
   spelled = medium.spell(words)
-  span = mark.take_portion(spelled, saved.preferences)
-    else return io.print_error("You have finished this book.")
+  span = match which {
+    :next => mark.take_portion(spelled, saved.preferences)
+      else return io.print_error("You have finished this book.")
+    :again => mark.repeat_portion(spelled)
+      else fail error.other("There's no portion to repeat. For the next one, type: reading")
+  }
 
   sheets = sitting.compose(spelled, span.start, span.end, saved.preferences)
   output.deliver(sheets, saved.preferences.style, medium)
@@ -76,7 +82,9 @@ fn announce(page_count: Int, words: [Word], span: Span) {
   Console.print("Ready to print: {page_count.with_noun("page", "pages")} in {output.pdf_path()}")
   Console.print(progress(span.end, words.size))
   if words[span.start..span.end].any(word => font.needs_stand_in(word.text)) {
-    Console.print("Some letters had to be respelled for printing. --text shows them as they are.")
+    Console.print(
+      "Some letters had to be respelled for printing. To see them, type: reading --text again"
+    )
   }
 }
 
@@ -110,6 +118,23 @@ fn nearest(matches: [Size], words: [Word], place: Size, direction: Direction) ->
     :ahead => matches.first_where(at => book.sentence_start(words, at) > place)
       else fail error.other("Those words don't come after your place. To go back, use reading back")
   }
+}
+
+pub fn undo() {
+  var saved = shelf.load()
+  var (words, mark) = resume(saved.current())
+  if not mark.undo() { fail error.other("There's nothing to undo.") }
+  saved.keep_place(words, mark)
+  shelf.save(saved)
+  Console.print(whereabouts(words, mark.place))
+}
+
+pub fn status() {
+  saved = shelf.load()
+  Console.print(saved.preferences.describe())
+  Console.print("Your book is {saved.current().path}")
+  (words, mark) = resume(saved.current())
+  Console.print(whereabouts(words, mark.place))
 }
 
 fn whereabouts(words: [Word], place: Size) -> Text {

@@ -7,7 +7,7 @@ import ./editions
 // `words` are the ones that the bookmark counts. They're kept, to compare with the file as it is
 // now.
 pub data Entry { path: Text, keeps_headers: Bool, words: List<Text>, bookmark: Bookmark }
-  where bookmark.place <= words.size
+  where bookmark.is_within(words.size)
 
 pub Entry is Json
 
@@ -17,13 +17,15 @@ pub fn Entry.bookmark_in(self, now: [Word]) -> Bookmark? {
   claim if texts_of(now) == @words { result is some(found) and found.place == @bookmark.place }
 
   if texts_of(now) == @words { return @bookmark }
-  if @bookmark.place == 0 { return Bookmark() }
   alignment = editions.align(@words, now)
 
   // Different books can share a licence or a preface, so most of the shorter one has to match.
   is_same_book = alignment.shared_words * 2 >= min(@words.size, now.size)
-  if not (is_same_book and alignment.has_surroundings(@bookmark.place)) { return none }
-  @bookmark.carried(alignment)
+  if is_same_book and alignment.has_surroundings(@bookmark.place) {
+    return @bookmark.carried(alignment)
+  }
+
+  if @bookmark.place == 0 { Bookmark() } else { none }
 }
 
 // Says whether another file is this book, moved or in a new edition, and not just a part of it.

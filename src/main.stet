@@ -19,6 +19,8 @@ Options is cli.Cli { command as "COMMAND" }
 type Command =
   | open(file: cli.File, Open)  // choose a book, which is a plain text file
   | next                        // prepare the next portion, as `reading` alone does
+  | again                       // prepare the last portion again, in the present type size
+  | undo                        // put your place back to before the last portion, back or skip
   | back(words: Phrase)         // go back to a phrase that you remember
   | skip(words: Phrase)         // go forward to a phrase, as to get past a preface
   | tired                       // make the portions shorter
@@ -27,6 +29,7 @@ type Command =
   | size(points: TypeSize)      // set the type size
   | width(characters: Width?)   // limit a line's length, or with no number, use the full width
   | paper(name: Paper)          // choose a4 or letter
+  | status                      // show your book, your place and your settings
   | headers                     // list the lines that are left out as old page headers
 
 type Phrase = List<Text> where it.size > 0, "needs a few words from the book"
@@ -43,7 +46,9 @@ fn run(options: Options) {
   _lock = shelf.lock()
   match options.command else Command.next {
     :open(file, open) => commands.open(file.path(), open.keep_headers, open.restart)
-    :next => commands.next(medium)
+    :next => commands.prepare(:next, medium)
+    :again => commands.prepare(:again, medium)
+    :undo => commands.undo()
     :back(words) => commands.seek(words.join(" "), :back)
     :skip(words) => commands.seek(words.join(" "), :ahead)
     :tired => commands.adjust(:tired)
@@ -52,6 +57,7 @@ fn run(options: Options) {
     :size(points) => commands.adjust(:size(points))
     :width(characters) => commands.adjust(:width(characters))
     :paper(name) => commands.adjust(:paper(name))
+    :status => commands.status()
     :headers => commands.list_headers()
   }
 }

@@ -296,7 +296,56 @@ test "a phrase recovers a place that was lost" with scenarios {
   })
 }
 
+test "a portion can be had again in larger type, and the place stays" with scenarios {
+  with_book(() => {
+    expect refusal("again").contains("no portion to repeat")
+    _ = read_next()
+    second = read_next()
+    _ = say("size 40")
+    expect new_words(say("--text again")) == second
+    expect new_words(say("again --text")) == second
+    expect_next_is(last_number(second) + 1)
+  })
+}
+
+test "a repeated portion is finished if an edit has lengthened its last sentence" with scenarios {
+  with_book(() => {
+    last = last_number(read_next())
+    write_file(
+      "book.txt",
+      numbered_book(1, 300).replace("n{last} here.", "n{last} here and there."),
+    )
+    expect new_words(say("again --text")).ends_with("n{last} here and there.")
+    expect_next_is(last + 1)
+  })
+}
+
+test "each move can be undone, even after the file changes" with scenarios {
+  with_book(() => {
+    last = last_number(read_next())
+    _ = say("back n5")
+    _ = read_next()
+    write_file("book.txt", "A new preface.\n\n" + numbered_book(1, 300))
+    expect say("undo").contains("Next comes: This is sentence n5 here.")
+    expect say("undo").contains("Next comes: This is sentence n{last + 1} here.")
+    expect say("undo").starts_with("You are at the beginning.")
+    expect refusal("undo").contains("nothing to undo")
+  })
+}
+
+test "the status gives the settings, the book and the place" with scenarios {
+  with_book(() => {
+    [length, style, file, progress, upcoming] =
+      say("status").lines().map(line => copy line) else panic("five lines")
+    expect length == "Up to 4 pages a sitting."
+    expect style == "24 point type on A4 paper, full width."
+    expect file.ends_with("/book.txt") and progress == "You are at the beginning."
+    expect upcoming == "Next comes: This is sentence n1 here. This is sentence n2 here. ..."
+  })
+}
+
 table Concurrent | arguments: Str {
+  skip           | "skip n250"
   tired          | "tired"
   next           | "next"
   open           | "open other.txt"

@@ -1,6 +1,7 @@
 // These tests run the real main on a simulated machine.
 import server/scenarios {
-  CommandResult, check_concurrent, read_file, remove_file, run_command, start_command, write_file,
+  CommandResult, check_all_or_nothing, check_concurrent, read_file, remove_file, run_command,
+  start_command, write_file,
 }
 
 // Makes a book in which every sentence has its own number, with seven to a paragraph.
@@ -342,6 +343,12 @@ test "the status gives the settings, the book and the place" with scenarios {
     expect file.ends_with("/book.txt") and progress == "You are at the beginning."
     expect upcoming == "Next comes: This is sentence n1 here. This is sentence n2 here. ..."
   })
+}
+
+test "a crash or a failing disk never loses the place, or moves it without the pages"
+    with scenarios {
+  command = each("next", "size 30", "skip n250")
+  with_book(() => check_all_or_nothing(command, reads: ["status"]))
 }
 
 table Concurrent | arguments: Str {

@@ -1,4 +1,5 @@
 // Lays paragraphs out on numbered pages. Lengths on paper are in points.
+import ./font
 import ./wrap { Measure }
 
 pub type TypeSize = Int where 12 <= it <= 144, "has to be from 12 to 144 points"
@@ -27,17 +28,38 @@ fn Style.measure(self) -> Measure {
 // An empty row separates paragraphs.
 pub data Page { rows: List<List<Char>>, footer: List<Char> }
 
+spec fn is_narrow_enough(row: [Char], style: Style) -> Bool {
+  (if style.width is some(chosen) { row.size <= chosen })
+    and row.sum(c => font.advance(c)) * style.size <= (style.paper.width - 2 * margin) * 1000
+}
+
 pub fn lay_out(paragraphs: [Text], style: Style) -> List<Page> {
-  sheets = paginate(rows_of(paragraphs, style.measure()), style.rows_per_page())
+  // No line, not even a page number, is wider than the chosen width or the space between the
+  // margins.
+  claim every page in result {
+    is_narrow_enough(page.footer, style) and every row in page.rows { is_narrow_enough(row, style) }
+  }
+
+  measure = style.measure()
+  sheets = paginate(rows_of(paragraphs, measure), style.rows_per_page())
   var pages = List<Page>()
   for at, rows in sheets {
-    pages.push(Page { rows, footer: footer(at + 1, sheets.size, style.measure()) })
+    page = Page { rows, footer: footer(at + 1, sheets.size, measure) }
+    proof fits_on_paper(page.footer, style)
+    prove every row in rows { is_narrow_enough(row, style) } by { fits_on_paper(row, style) }
+    pages.push(page)
   }
 
   pages
 }
 
+proof fn fits_on_paper(row: [Char], style: Style) {
+  claim if style.measure().fits(row) { is_narrow_enough(row, style) }
+}
+
 fn rows_of(paragraphs: [Text], measure: Measure) -> List<List<Char>> {
+  claim every row in result { measure.fits(row) }
+
   var rows = List<List<Char>>()
   for paragraph in paragraphs {
     if not rows.is_empty() { rows.push([]) }
@@ -51,6 +73,13 @@ fn rows_of(paragraphs: [Text], measure: Measure) -> List<List<Char>> {
 fn paginate(rows: [List<Char>], per_page: Int) -> List<List<List<Char>>> {
   require per_page > 0
 
+  // Every line of text is on a page, once and in order, and no page is too long.
+  claim result.flat_map(sheet => sheet).filter(row => row.size > 0)
+    == rows.filter(row => row.size > 0)
+  claim every sheet in result {
+    sheet.size <= per_page and every row in sheet { rows.has(row) }
+  }
+
   var sheets = List<List<List<Char>>>(), sheet = List<List<Char>>()
   for row in rows {
     if sheet.is_empty() and row.is_empty() { continue }
@@ -63,6 +92,8 @@ fn paginate(rows: [List<Char>], per_page: Int) -> List<List<List<Char>>> {
 }
 
 fn footer(number: Int, count: Int, measure: Measure) -> List<Char> {
+  claim measure.fits(result)
+
   full = "Page {number} of {count}".char_list()
   if measure.fits(full) { return full }
   short = "{number}".char_list()

@@ -75,14 +75,15 @@ fn brackets_after(word: Str, open_before: Int) -> Int {
   max(open_before + word.count("(") + word.count("[") - word.count(")") - word.count("]"), 0)
 }
 
-// A heading that doesn't follow a break may be a page header that was left inside a sentence.
 fn pause_after(paragraph: Paragraph, following: read Paragraph?, follows_break: Bool) -> Pause {
   next = following else return :chapter
-  if is_heading(paragraph) {
-    is_whole = follows_break and not sentences.starts_in_lower_case(next[0])
-    return if is_whole { :heading } else { :midsentence }
-  }
 
+  // A sentence may run on past a quotation, a caption or a page header that's set apart inside it.
+  runs_on =
+    sentences.starts_in_lower_case(next[0]) and not sentences.starts_in_lower_case(paragraph[0])
+  is_aside = not follows_break and (is_heading(paragraph) or paragraph[0].starts_with("["))
+  if runs_on or is_aside { return :midsentence }
+  if is_heading(paragraph) { return :heading }
   if not sentences.ends_paragraph_before(paragraph[paragraph.size - 1], next[0]) {
     return :midsentence
   }

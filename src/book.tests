@@ -48,6 +48,12 @@ test "a blank line inside a sentence isn't its end" {
   expect marked("He went\n\nto town.") == "He went to town. <c>"
 }
 
+test "a sentence runs on past what's set apart inside it" {
+  expect marked("He went to\n\n[Illustration: The road.]\n\nLondon.")
+    == "He went to / [Illustration: The road.] / London. <c>"
+  expect marked("He read\n\nCome home.\n\nand left.") == "He read / Come home. / and left. <c>"
+}
+
 test "a doubtful stop is believed at the end of a paragraph" {
   expect marked("So did I.\n\n\"Why?\"\n\nNobody knew.")
     == "So did I. <p> \"Why?\" <p> Nobody knew. <c>"

@@ -76,7 +76,7 @@ fn find(source: [Line]) -> Set<Int> {
   }
 
   var found = page_numbers(numbered)
-  for _, repeats in titles { found.extend(running_title(repeats)) }
+  for title, repeats in titles { found.extend(running_title(title, repeats)) }
   found
 }
 
@@ -169,16 +169,20 @@ fn is_on_next_page(before: Candidate, after: Candidate) -> Bool {
 
 // Returns which of the repeats of one line are page headers. A speaker's name or a refrain is at a
 // page's edge only by chance, and so only now and then.
-fn running_title(repeats: [Spot]) -> List<Int> {
+fn running_title(title: Str, repeats: [Spot]) -> List<Int> {
+  // One that ends like a sentence has to give itself away, by turning up inside others.
+  interrupts_often =
+    labels.is_in_title_case(title) and repeats.count(spot => spot.interrupts) * 3 >= repeats.size
+  if labels.is_prose(title) and not interrupts_often { return [] }
+
   at_edges = repeats.filter(spot => spot.is_at_edge)
   alone = repeats.filter(spot => spot.stands_alone)
   keeps_to_edges = at_edges.size * 3 >= repeats.size * 2
     and any i in 2..at_edges.size { at_edges[i].page - at_edges[i - 2].page <= 4 }
-  interrupts_often = alone.size >= 3 and alone.count(spot => spot.interrupts) * 3 >= repeats.size
 
   headers = if keeps_to_edges {
     at_edges
-  } else if interrupts_often or is_evenly_spaced(alone) {
+  } else if interrupts_often and alone.size >= 3 or is_evenly_spaced(alone) {
     alone
   } else {
     return []

@@ -54,6 +54,11 @@ test "a title is found beside a page number, inside sentences, or at a fixed spa
   expect removed_from(joined(4, _ => "EMMA\n\n{whole_page.repeat(8)}\n")).size == 3
 }
 
+test "a title that ends with a stop is removed if it interrupts sentences" {
+  expect removed_from(joined(4, _ => "{broken_page}\u{c}The Life of Johnson.\n") + "the end.").size
+    == 4
+}
+
 test "the book's own repeated and numbered lines stay" {
   expect removed_from(
     each(
@@ -64,6 +69,8 @@ test "the book's own repeated and numbered lines stay" {
       joined(5, n => "Room     {n}\n"),
       joined(5, n => "This is sentence {n}.\n\u{c}"),
       joined(5, _ => "{whole_page}\nQuoth the Raven, Nevermore.\n\u{c}"),
+      joined(5, _ => "And the rain came down\n\non the town\n\n"),
+      joined(5, _ => "{whole_page}\nAmen.\n\u{c}"),
       joined(5, _ => "{whole_page}\nCHORUS\n\n"),
       joined(5, _ => "{whole_page}\n* * *\n\u{c}"),
       joined(5, _ => "\u{c}" + "HAMLET.\nWho is there?\n\nGHOST.\nIt is I.\n\n".repeat(3)),

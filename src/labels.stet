@@ -32,11 +32,14 @@ fn number_in(token: Str) -> u16? { u16.of(try token.parse_digits(10)) }
 fn is_spread_after(text: Str) -> Bool { text.starts_with("   ") or text.starts_with("\t") }
 fn is_spread_before(text: Str) -> Bool { text.ends_with("   ") or text.ends_with("\t") }
 
+fn is_fragment(line: Str) -> Bool {
+  book.is_speech(unicode.trim(line)) or sentences.starts_in_lower_case(line)
+}
+
 // Says whether the line reads like part of the story, and not like a title.
-fn is_prose(line: Str) -> Bool {
+pub fn is_prose(line: Str) -> Bool {
   text = unicode.trim(line)
-  book.is_speech(text)
-    or sentences.starts_in_lower_case(text)
+  is_fragment(text)
     or sentences.has_lower_case(text) and (sentences.has_stop(text) or text.ends_with(","))
 }
 
@@ -73,6 +76,13 @@ pub fn title(line: Str) -> Text? {
   tokens = tokens_of(line)
   is_caption = tokens.size == 1 and is_counted(tokens[0])
   has_letter = line.chars.any(c => unicode.is_letter(c))
-  if words.size > longest_label or is_caption or not has_letter or is_prose(line) { return none }
+  if words.size > longest_label or is_caption or not has_letter or is_fragment(line) { return none }
   words.join(" ")
+}
+
+// Says whether every word begins with a capital, apart from the short ones that join the others.
+pub fn is_in_title_case(line: Str) -> Bool {
+  lines.words_in(line).all(word => {
+    not sentences.starts_in_lower_case(word) or word.size <= 3 or word is "from" | "upon" | "with"
+  })
 }

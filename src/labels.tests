@@ -31,10 +31,11 @@ test "headings, captions and prose aren't page numbers" {
   ) is none
 }
 
-test "a running title isn't a sentence" {
+test "a running title isn't speech, a caption or the middle of a sentence" {
   expect title("   The  Long Walk") == "The Long Walk"
   expect title("THE LONG WALK.") == "THE LONG WALK."
-  expect title(each("Amen.", "\"NO!\"", "and then", "* * *", "[Illustration]")) is none
+  expect is_prose("Amen.") and not is_prose("THE LONG WALK.")
+  expect title(each("\"NO!\"", "and then", "* * *", "[Illustration]")) is none
 }
 
 test "any line can be read" (line: Text) {

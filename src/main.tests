@@ -215,7 +215,7 @@ test "the place is kept when the book moves to another file" with scenarios {
   with_book(() => {
     last = last_number(read_next())
     remove_file("book.txt")
-    expect refusal("").contains("no such file")
+    expect refusal("").contains("is missing. If it has moved, type: reading open FILE")
     write_file("moved.txt", "A new preface.\n\n" + numbered_book(1, 300))
     expect say("open moved.txt").starts_with("You were reading this book in another file.")
     expect_next_is(last + 1)

@@ -9,7 +9,10 @@ import ./windows_1252
 
 // The path is one that the reader gave to `open`, now or in an earlier run.
 pub fn read_lines(path: Str) -> List<Line> {
-  contents = io.read(system.any_path(path))
+  contents = io.read(system.any_path(path)) catch io.Error { reason: :missing, .. } {
+    fail error.other("{path} is missing. If it has moved, type: reading open FILE")
+  }
+
   lines.split(decode(contents) else fail error.other("{path} isn't a plain text file."))
 }
 

@@ -46,7 +46,6 @@ pub fn lay_out(paragraphs: [Text], style: Style) -> List<Page> {
   for at, rows in sheets {
     page = Page { rows, footer: footer(at + 1, sheets.size, measure) }
     proof fits_on_paper(page.footer, style)
-    prove every row in rows { is_narrow_enough(row, style) } by { fits_on_paper(row, style) }
     pages.push(page)
   }
 

@@ -46,7 +46,8 @@ a new edition, `open` the new file. Each book keeps its own place, in
   Finding those breaks is only tested.
 - No line that's laid out has more characters than the chosen width, or is wider than the space
   between the margins, going by the program's table of letter widths.
-- Breaking a paragraph into lines, and lines into pages, loses and reorders no text.
+- Breaking a paragraph into lines loses and reorders no text, and nor does dividing lines into pages.
+  Passing the text from each step to the next is only tested.
 - Changing the type size, the width, the paper or the length saves every book's place as it was.
 - When a portion is prepared, your place is only saved after its pages have been written.
 - If the book's words haven't changed, your place is found where it was. If they have, no unread word

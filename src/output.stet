@@ -20,6 +20,8 @@ pub fn pdf_path() -> Path {
 }
 
 pub fn deliver(sheets: [Page], style: Style, medium: Medium) {
+  claim if succeeds { io.save returned _ or io.write_stdout returned _ }
+
   match medium {
     :pdf => io.save(pdf_path(), pdf.render(sheets, style))
     :text => io.write_stdout(pages.as_text(sheets))

@@ -17,6 +17,8 @@ pub type Ending =
 pub data Line { text: List<Char>, ending: Ending }
 
 pub fn Line.printed(self) -> List<Char> {
+  claim result == @text or @ending == :hyphen and result == @text + ['-']
+
   if @ending == :hyphen { @text + ['-'] } else { @text }
 }
 

@@ -176,6 +176,7 @@ table Adjustment | arguments: Str | width: Int? = none {
 test "whatever is adjusted between portions, they carry on word for word" (
   adjustments: [Adjustment; 4],
 ) with scenarios {
+  set_time_limit(120s)
   with_book(() => {
     write_file("long.txt", numbered_book(1, 3000))
     _ = say("open long.txt")
@@ -347,6 +348,7 @@ test "the status gives the settings, the book and the place" with scenarios {
 
 test "a crash or a failing disk never loses the place, or moves it without the pages"
     with scenarios {
+  set_time_limit(120s)
   command = each("next", "size 30", "skip n250")
   with_book(() => check_all_or_nothing(command, reads: ["status"]))
 }

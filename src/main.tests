@@ -123,6 +123,52 @@ test "the place stays if the pages can't be delivered" with scenarios {
   })
 }
 
+const storm = """
+  The wind had been rising since noon, and the little ship was far from
+  any harbour. The sailors took in what canvas they could, and lashed
+  the barrels to the deck. Toward evening the rain came down in sheets.
+  Then the captain saw the rocks. He cried, "Stop the boat! Bring her
+  round before we are all drowned in this dreadful sea," and ran to the
+  rail with the heavy rope held fast in his frozen hands. Alas! I could
+  not hear a word that he said, for the wind was roaring in the rigging
+  and the lantern had gone out.
+  """
+
+test "a portion doesn't end inside a spoken sentence, or after an opening cry" with scenarios {
+  with_book(() => {
+    write_file("storm.txt", storm)
+    expect say("open storm.txt") == "The book is open. You are at the beginning.\n"
+    expect say("width 20")
+      == "Up to 4 pages a sitting.\n24 point type on A4 paper, at most 20 characters a line.\n"
+    expect say("pages 1")
+      == "Up to 1 page a sitting.\n24 point type on A4 paper, at most 20 characters a line.\n"
+    expect say("--text")
+      == "The wind had been\nrising since noon,\nand the little ship\nwas far from any\n"
+        + "harbour. The sailors\ntook in what canvas\nthey could, and\nlashed the barrels\n"
+        + "to the deck. Toward\nevening the rain\ncame down in sheets.\nThen the captain saw\n"
+        + "the rocks.\n\nPage 1 of 1\n"
+    expect say("--text")
+      == "[Recap] Toward\nevening the rain\ncame down in sheets.\nThen the captain saw\n"
+        + "the rocks.\n\n[New reading]\n\nHe cried, \"Stop the\nboat! Bring her\n"
+        + "round before we are\nall drowned in this\ndreadful sea,\" and\nran to the rail with\n"
+        + "the heavy rope held\nfast in his frozen\nhands.\n\nPage 1 of 1\n"
+    expect say("--text")
+      == "[Recap] ... dreadful\nsea,\" and ran to the\nrail with the heavy\nrope held fast in\n"
+        + "his frozen hands.\n\n[New reading]\n\nAlas! I could not\nhear a word that he\n"
+        + "said, for the wind\nwas roaring in the\nrigging and the\nlantern had gone\nout.\n\n"
+        + "[End of the book]\n\nPage 1 of 1\n"
+  })
+}
+
+test "back and skip go to the start of such a sentence" with scenarios {
+  with_book(() => {
+    write_file("storm.txt", storm)
+    _ = say("open storm.txt")
+    expect say("skip could not hear").contains("Next comes: Alas! I could")
+    expect say("back bring her round").contains("Next comes: He cried,")
+  })
+}
+
 const paged_book = "They walked over\n\nPage 1\n\u{c}the hill and into\n\nPage 2\n\u{c}London.\n"
 
 test "old page headers are left out, and can be listed" with scenarios {

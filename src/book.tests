@@ -97,3 +97,87 @@ test "every word is kept, in order" (pieces: List<Piece>) {
   text = pieces.map(piece => piece.text).join("")
   expect quote(parse(text)) == text.words().list().join(" ")
 }
+
+// The parts of a story whose sentences are known. < and > stand for its quotation marks, and a bar
+// for a place where the reader may stop.
+table Narration | text: Str {
+  plain         | "The wind was rising."
+  shout         | "What a night!"
+  question      | "Why?"
+  cry           | "Alas! I could not hear."
+  cries         | "Oh! Oh! The mast was gone."
+  cry_later     | "We called to Tom. Alas! He was gone."
+  brackets      | "He left (he was tired. So was she) for home."
+  apostrophes   | "'Tis the sailors' rope."
+}
+
+table Lead | text: Str {
+  nothing  | "<"
+  comma    | "He cried, <"
+  dash     | "He cried--<"
+  italics  | "_<"
+  spaced   | "He cried, < "
+}
+
+table Spoken | text: Str {
+  short      | "Come here"
+  long       | "Stop the boat!| Is she sinking?| She is sinking.| Bring her round"
+  cry        | "Oh! I am lost"
+  single     | "He said 'never again.'| Then he left"
+  nested     | "Listen to me now!| He wrote <all is well> on it yesterday.| Read it"
+  number     | "She is sinking.| We number 12"
+}
+
+table Ending    | text: Str               | goes_on: Bool {
+  comma_inside  | ",> Ann shouted."       | true
+  comma_outside | ">, Ann shouted."       | true
+  comma_spaced  | ", > Ann shouted."      | true
+  lower_case    | "!> and ran away."      | true
+  no_stop       | "> was the answer."     | true
+  cut_off       | "—> but nobody heard."  | true
+  dash          | "!>--and Ann shouted."  | true
+  spaced_dash   | "!> — and Ann shouted." | true
+  stop_inside   | " today.>"              | false
+  stop_outside  | " today>."              | false
+  capital       | "!> Nobody heard."      | false
+}
+
+table Marks | opening: Str | closing: Str {
+  straight  | "\""         | "\""
+  curly     | "“"          | "”"
+}
+
+type Sentence = narration(Narration) | speech(Lead, Spoken, Ending)
+
+fn Sentence.text(self) -> Text {
+  match self {
+    :narration(narration) => narration.text
+    :speech(lead, spoken, ending) => {
+      whole = "{lead.text}{spoken.text}{ending.text}"
+      if ending.goes_on { whole.replace("|", "") } else { whole }
+    }
+  }
+}
+
+// Tries the story on one line, on many lines, and with an old page's edge after every stop.
+fn expect_breaks_at_bars(story: Str) {
+  for marks in Marks.all {
+    expected = story.replace("<", marks.opening).replace(">", marks.closing)
+    text = expected.replace("|", "")
+    paged = text.replace(". ", ".\n\u{c}").replace("! ", "!\n\u{c}").replace("? ", "?\n\u{c}")
+    for layout in [text, text.replace(" ", "\n"), paged] {
+      words =
+        parse(layout).map(word => word.text + if word.pause == :midsentence { "" } else { "|" })
+      expect words.join(" ") == expected
+    }
+  }
+}
+
+test "speech is divided only if its sentence doesn't go on" {
+  speech = Sentence.speech(each(Lead.all), each(Spoken.all), each(Ending.all))
+  expect_breaks_at_bars("It rained.| {speech.text()}| We left.|")
+}
+
+test "a story has a break after each sentence, and none inside one" (story: List<Sentence>) {
+  expect_breaks_at_bars(story.map(sentence => "{sentence.text()}|").join(" "))
+}

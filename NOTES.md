@@ -1,20 +1,11 @@
 # Notes
 
 ## Open questions
-- **Is the "chosen width" counted in characters?** It's taken to be. A line also has to fit between
-  the paper's margins.
-- **What if one sentence is longer than a sitting?** The sentence wins, and the portion runs over.
-  So a text with no sentence punctuation, such as some verse, can come in very long portions.
-- **Are the books in Western European languages?** They're taken to be, since the PDF uses a font
-  that every printer has. Other accents are dropped, Greek is respelled in Latin letters, and any
-  other character prints as its number, such as `[U+2192]`. The reader is told, and `--text` has
-  the true letters. The abbreviations and headings that are known are English.
-- **Should the command print the pages too?** It only writes the PDF, and the place moves then.
-  `again` and `undo` are for pages that never got printed or read.
+None.
 
 ## Rules that must always hold
 1. I get every word of my book once and in order, apart from marked recaps and old page headers.
-2. My reading never stops in the middle of a sentence.
+2. My reading never stops in the middle of a sentence, even one with speech in it.
 3. Changing the type size never moves my place.
 4. No line is wider than I chose, or runs off the paper.
 5. When the book's file changes, I carry on from the same words. If they can't be found, I'm told.
@@ -25,8 +16,15 @@
 - A portion prefers a chapter's end in its second half, and then a paragraph's end in its last quarter.
 - A portion only ends on a heading if its second half has no other break, as in a table of contents.
 - A stop that may belong to an initial, an abbreviation or quoted speech isn't taken for a sentence's end.
+- A sentence that's longer than a sitting is given whole, so text with no sentence punctuation can come in very long portions.
+- A sentence goes on after a quotation if there's a comma just inside or outside the closing mark, or the paragraph's next word begins in lower case. A dash isn't a word.
+- A word that ends with `!` counts as a sentence's first if it begins a paragraph or a quotation, or has a capital and follows any stop. So `Oh! Oh! I am lost.` isn't divided.
+- An old page's edge between two sentences begins a paragraph. Inside a sentence's quotation or brackets, or after its opening cry, it doesn't.
 - A recap is marked `[Recap]` and ends at `[New reading]`. It has up to 30 words, and is cut toward 8 to stay within a third of the sitting.
 - Paragraphs are refilled, so verse and tables lose their line breaks.
+- Width counts characters. A line also has to fit between the paper's margins.
+- The PDF has Western European letters. Other accents are dropped, Greek is respelled, and any other character prints as its number, such as `[U+2192]`. The reader is told, and `--text` has the true letters. The abbreviations and headings that are known are English.
+- The command writes the PDF and doesn't print it. The place moves when it's written.
 - Only a word that's too long for a whole line is split, at its own dash or else with an added hyphen.
 - A word that the file splits across lines is rejoined. It keeps the hyphen unless the book has it elsewhere without one.
 - A line is removed as a header or footer if it recurs as pages do, or is just "Page 12". In doubt it stays, and a running title's first appearance stays if it could be the real title.

@@ -39,6 +39,15 @@ If the book's file is edited or replaced, you carry on from the same words. If i
 a new edition, `open` the new file. Each book keeps its own place, in
 ~/.local/state/reading/shelf.json, or under $XDG_STATE_HOME if that's set.
 
+## Where a portion ends
+A portion ends between sentences, and recaps, `back` and `skip` go by the same ones.
+`He cried, "Stop the boat! Bring her round," and ran.` is one sentence, and so is
+`Alas! I could not hear.` A quotation may be divided between its own sentences if it ends the
+sentence that it's in, or doesn't close in its paragraph, so a long speech needn't come in one sitting.
+
+Only double quotation marks count, straight (`"`) or curly (`“ ”`). Single ones may be apostrophes, so
+a portion can still end at a stop inside speech that's in single marks.
+
 ## What's proved
 - Each new portion begins at your place and has at least one word, and your place moves to its end.
   There's another portion for as long as any word is unread.

@@ -2,6 +2,7 @@
 import unicode
 import ./lines { Line }
 import ./sentences
+import ./ties
 
 // The break after a word. A portion may end at any but `:midsentence`.
 pub table Pause | strength: Int {
@@ -49,7 +50,7 @@ type Paragraph = List<Text> where it.size > 0
 pub fn parse(text: Str) -> List<Word> { of_lines(lines.split(text)) }
 
 pub fn of_lines(source: [Line]) -> List<Word> {
-  paragraphs = paragraphs_of(source)
+  (paragraphs, is_tied) = paragraphs_of(source)
   var words = List<Word>()
   for at, paragraph in paragraphs {
     follows_break = words.last()?.pause != :midsentence
@@ -57,7 +58,9 @@ pub fn of_lines(source: [Line]) -> List<Word> {
     for i in 0..paragraph.size - 1 {
       word = paragraph[i]
       open_brackets = brackets_after(word, open_brackets)
-      is_end = open_brackets == 0 and sentences.ends_before(word, paragraph[i + 1])
+      is_end = open_brackets == 0
+        and not is_tied[words.size]
+        and sentences.ends_before(word, paragraph[i + 1])
       pause: Pause = if is_end and not is_heading(paragraph) { :sentence } else { :midsentence }
       words.push(Word { text: word, pause })
     }
@@ -112,27 +115,67 @@ fn is_heading(paragraph: [Text]) -> Bool {
   names_section or not paragraph.any(word => sentences.has_lower_case(word))
 }
 
+// Returns the paragraphs, and for each word of the book, whether it's tied to the next. An old
+// page's edge doesn't end a paragraph between words that are tied.
+fn paragraphs_of(source: [Line]) -> (List<Paragraph>, List<Bool>) {
+  blocks = blocks_of(source)
+  is_tied = ties_in(blocks)
+  var paragraphs = List<Paragraph>(), count = 0
+  for block in take blocks {
+    carries_on = count > 0 and is_tied[count - 1]
+    count += block.words.size
+    if carries_on {
+      paragraphs[paragraphs.size - 1].extend(block.words)
+    } else {
+      paragraphs.push(block.words)
+    }
+  }
+
+  (paragraphs, is_tied)
+}
+
+// Blocks that only a page's edge divides may be one paragraph, so they're read together.
+fn ties_in(blocks: [Block]) -> List<Bool> {
+  var is_tied = List<Bool>(), together = List<Text>()
+  for at, block in blocks {
+    together.extend(block.words)
+    may_carry_on = blocks.get(at + 1) is some(next)
+      and block.ends_page
+      and not is_heading(block.words)
+      and not is_heading(next.words)
+    if not may_carry_on {
+      is_tied.extend(ties.find(together))
+      together.clear()
+    }
+  }
+
+  is_tied
+}
+
+// What looks like a paragraph, going by the lines at each end of it.
+data Block { words: Paragraph, ends_page: Bool }
+
 // A line longer than this wasn't wrapped by a typist, so it's a paragraph by itself.
 const longest_wrapped_line = 150
 
-fn paragraphs_of(source: [Line]) -> List<Paragraph> {
+fn blocks_of(source: [Line]) -> List<Block> {
   var vocabulary = Set<Text>()
   for line in source {
     for word in lines.words_in(line.text) { _ = vocabulary.add(vocabulary_key(word)) }
   }
 
-  var paragraphs = List<Paragraph>(), current = List<Text>()
+  var blocks = List<Block>(), current = List<Text>()
   for at, line in source {
     words = lines.words_in(line.text).map(word => copy word)
     if at > 0 and begins_paragraph(line, words, source[at - 1], current) {
-      paragraphs.push(replace(edit current, []))
+      blocks.push(Block { words: replace(edit current, []), ends_page: line.gap == :page })
     }
 
     add_line(edit current, words, vocabulary)
   }
 
-  if not current.is_empty() { paragraphs.push(current) }
-  paragraphs
+  if not current.is_empty() { blocks.push(Block { words: current, ends_page: true }) }
+  blocks
 }
 
 fn begins_paragraph(line: Line, words: [Text], previous: Line, so_far: [Text]) -> Bool {

@@ -17,7 +17,7 @@ test "sentences, paragraphs and chapters end where a reader would say" {
   expect marked(
     "It rained. Did it stop? Never!\nWe left.\n\nThey stayed.\n\nCHAPTER II.\n\nAt last."
   )
-    == "It rained. <s> Did it stop? <s> Never! <s> We left. <p> They stayed. <c> CHAPTER II. <h> At last. <c>"
+    == "It rained. <s> Did it stop? <s> Never! We left. <p> They stayed. <c> CHAPTER II. <h> At last. <c>"
   expect marked("“Come here.” She came. _It was late._ Éva slept.")
     == "“Come here.” <s> She came. <s> _It was late._ <s> Éva slept. <c>"
   expect marked("Chapter 1. Loomings.\n\nCall me.") == "Chapter 1. Loomings. <h> Call me. <c>"
@@ -180,4 +180,46 @@ test "speech is divided only if its sentence doesn't go on" {
 
 test "a story has a break after each sentence, and none inside one" (story: List<Sentence>) {
   expect_breaks_at_bars(story.map(sentence => "{sentence.text()}|").join(" "))
+}
+
+test "a mark with no partner doesn't upset the quotations after it" {
+  stray = each(
+    "<It is late.| We must go.|",
+    "It is late.| We must go,> he said.|",
+    "It is late.| We must go>--and he went.|",
+    "He had a 6\" plank.| It was 6\"x4\" across.|",
+  )
+  lead = each("<", "He cried, <", "He cried--<")
+  expect_breaks_at_bars("{stray} {lead}Stop the boat! Turn her,> and ran.| We left.|")
+}
+
+test "a quotation's end is found among other marks" {
+  expect_breaks_at_bars(
+    each(
+      "<Fetch a 6\" by 4\" plank. Nail it down,> he said.| We left.|",
+      "<Fetch a 6\" plank. Nail it down>--and he left.| We left.|",
+      "<It is late. He said 'go,'> Ann told us.| We left.|",
+      "<It is late. We _must,_> Ann told us.| We left.|",
+      "<... It is late. We must ...> and he slept.| We left.|",
+    )
+  )
+}
+
+test "single marks aren't taken for a quotation" {
+  expect_breaks_at_bars("He cried, 'Stop the boat!| Turn her,' and ran.|")
+  expect_breaks_at_bars("He cried, ‘Stop the boat!| Turn her,’ and ran.|")
+}
+
+test "a quotation or a cry holds nothing together beyond its paragraph" {
+  expect marked("\"It is late. We must go.\n\n\"Come now. Be quick,\" he said.")
+    == "\"It is late. <s> We must go. <p> \"Come now. Be quick,\" he said. <c>"
+  expect marked("\"It is late. We must go,\"\n\nAnn said.")
+    == "\"It is late. We must go,\" / Ann said. <c>"
+  expect marked("Alas!\n\nWe left.") == "Alas! <p> We left. <c>"
+  expect marked("Alas!\n\u{c}CHAPTER 2\n\nRain.") == "Alas! <c> CHAPTER 2 <h> Rain. <c>"
+}
+
+test "a bracket that's never closed doesn't hold the next page" {
+  expect marked("He left (for good.\n\u{c}It rained. We stayed.")
+    == "He left (for good. <p> It rained. <s> We stayed. <c>"
 }

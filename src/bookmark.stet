@@ -62,7 +62,7 @@ pub fn Bookmark.repeat_portion(edit self, words: [Word]) -> Span? {
     span.start < span.end <= words.size and @place == span.end and can_stop_at(words, span.end)
   }
 
-  // The place only moves if an edit to the book has left it inside a sentence.
+  // The place only moves if it's inside a sentence, as it can be after an edit to the book.
   claim if result is none or can_stop_at(words, old @place) { @place == old @place }
 
   latest = try @history.last()

@@ -55,7 +55,7 @@ fn starts_with_capital(word: Str) -> Bool {
 }
 
 // Plain text marks italics with underscores or stars, which close as a quotation does.
-fn is_closer(c: Char) -> Bool {
+pub fn is_closer(c: Char) -> Bool {
   c is '"' | '\'' | '”' | '’' | '“' | '»' | '«' | '」' | ')' | ']' | '_' | '*'
 }
 

@@ -190,6 +190,35 @@ test "they can be kept" with scenarios {
   })
 }
 
+const history = """
+  CONTENTS
+
+  Lesson 1 .... page 3
+  Lesson 2 .... page 5
+  Lesson 3 .... page 7
+
+  The army marched north through the rain.
+  See the map on page 40
+  for the route that it took.
+
+  Answers on page 212
+
+  The fleet sailed south a week later.
+  See the map on page 41
+  for the ports where it called.
+
+  Answers on page 213
+  """
+
+test "page references and a table of contents aren't taken for headers" with scenarios {
+  with_book(() => {
+    write_file("history.txt", history)
+    expect say("open history.txt") == "The book is open. You are at the beginning.\n"
+    expect say("headers") == "0 lines are left out as page headers.\n"
+    expect read_next() == one_line(history)
+  })
+}
+
 test "tiredness shortens the next portion" with scenarios {
   with_book(() => {
     expect say("").starts_with("Ready to print: 4 pages")

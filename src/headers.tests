@@ -96,3 +96,57 @@ test "each line is either kept or removed, and prose is always kept" (pieces: Li
     == source.map(line => line.text)
   expect not removed.any(line => line.text.contains("fine day"))
 }
+
+// The parts of a book whose own lines are known. # stands for a number that rises with the pages.
+table Passage | text: Str {
+  see         | "SEE PAGE #\n"
+  on          | "See the map on page #\n"
+  to          | "\nTurn To Page #\n\n"
+  at          | "The Plan (at page #)\n"
+  from        | "\n[Continued from page #]\n\n"
+  unchanging  | "\nAnswers on Page 212\n\n"
+  roman       | "\nKey on Page xii\n\n"
+  contents    | "Lesson 1 .... page #\nLesson 2 .... page 2#\nLesson 3 .... page 3#\n"
+  spaced      | "\nMaps, page #\n\nCharts, page 2#\n\n\nViews, pg 3#\n\n"
+  columns     | "The Road      #\nThe Letter      2#\nThe Sea\t3#\n"
+  mixed       | "Preface .... page ix\nThe March .... page #\nAppendix .... 3#.\n"
+  long_entry  | "Town, page #\nIn which we go over the hill and down to the sea and back 2#\nEnd 3#\n"
+}
+
+table Header | text: Str {
+  number     | "Page #"
+  out_of     | "Page # of 99"
+  title      | "The Long Walk, page #"
+  word_end   | "Napoleon Page #"
+  comma      | "Moving On, page #"
+  wide_space | "Carry On  Page #"
+  tab        | "Much To See\tPage #"
+  spread     | "EMMA       #"
+}
+
+table Layout | text: Str {
+  top        | "\u{c}HEADER\n\nBODY"
+  bottom     | "BODY\nHEADER\n\u{c}"
+  no_feeds   | "\nHEADER\n\nBODY"
+}
+
+fn expect_only_headers_removed(body: Str, header: Header, layout: Layout) {
+  page = layout.text.replace("HEADER", header.text).replace("BODY", body)
+  expect removed_from(joined(4, n => page.replace("#", "{n + 10}")))
+    == List.filled_by(4, i => header.text.replace("#", "{i + 11}"))
+}
+
+test "every header goes, and every line of the book stays" (
+  passages: List<Passage>,
+  header: Header,
+  layout: Layout,
+) {
+  body = filler + passages.map(passage => "{passage.text}{filler}").join("")
+  expect_only_headers_removed(body, header, layout)
+}
+
+test "a reference or a list stays, even at the edge of every page" {
+  passage = each(Passage.all).text
+  page = each("{passage}{filler}\u{c}", "{filler}{passage}\u{c}")
+  expect removed_from(joined(4, n => page.replace("#", "{n}"))).is_empty()
+}

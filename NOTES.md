@@ -1,7 +1,8 @@
 # Notes
 
 ## Open questions
-None.
+- **What if a real header touches a list?** `The Long Walk, page 3` just above or below a table of
+  contents has words and then a page number too. It's taken for part of the list, and stays.
 
 ## Rules that must always hold
 1. I get every word of my book once and in order, apart from marked recaps and old page headers.
@@ -28,6 +29,8 @@ None.
 - Only a word that's too long for a whole line is split, at its own dash or else with an added hyphen.
 - A word that the file splits across lines is rejoined. It keeps the hyphen unless the book has it elsewhere without one.
 - A line is removed as a header or footer if it recurs as pages do, or is just "Page 12". In doubt it stays, and a running title's first appearance stays if it could be the real title.
+- A line always stays if it has the whole word see, on, to, at or from, in any case, then one space, "page" and a number. There and in a list, a number may be Roman, as in "page ix".
+- "Page 3 of 9", "CHAPTER 3" and a line of prose that happens to end with a number aren't entries of a list. A form feed ends a list, unless the lines on both sides have a row of dots.
 - `--keep-headers` lasts until that book is opened without it.
 - After an edit, text that's put in at the place or after it gets read, and text that's put in earlier doesn't. A sentence that was rewritten just before the place is given again.
 - The place is lost if the 100 words on each side of it are gone, or the file is another book. Nothing is then printed until the file is put right, or `back`, `skip` or `--restart` gives a place.

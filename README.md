@@ -48,6 +48,14 @@ sentence that it's in, or doesn't close in its paragraph, so a long speech needn
 Only double quotation marks count, straight (`"`) or curly (`“ ”`). Single ones may be apostrophes, so
 a portion can still end at a stop inside speech that's in single marks.
 
+## Page headers
+Headers and footers such as `Page 12`, `Page 3 of 9` and `The Long Walk, page 3` are left out. A line
+that refers to a page stays, as `See the map on page 40` does. So does a list, which is three or more
+lines in a row that each have words and then a page number.
+
+Telling headers from the book's own lines is a guess. To check it, type `reading headers`, which lists
+every line that's left out. If one belongs to the book, type `reading open book.txt --keep-headers`.
+
 ## What's proved
 - Each new portion begins at your place and has at least one word, and your place moves to its end.
   There's another portion for as long as any word is unread.

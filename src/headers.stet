@@ -7,11 +7,12 @@ import ./sentences
 
 // Returns the lines of the book itself, and the ones that were removed.
 pub fn remove(take source: List<Line>) -> (List<Line>, List<Line>) {
+  spared = references_in(source)
   var kept = source, removed = List<Line>()
 
   // Removing a page number shows where its page ended, which can give away a title beside it.
   for _ in 0..2 {
-    found = find(kept)
+    found = find(kept, spared)
     var rest = List<Line>()
     for at, line in kept {
       if found.has(at) {
@@ -25,6 +26,30 @@ pub fn remove(take source: List<Line>) -> (List<Line>, List<Line>) {
   }
 
   (kept, removed.sorted_by(line => line.number))
+}
+
+const shortest_list = 3
+
+// Returns the line numbers of the book's own references to its pages, alone or in a list. Their
+// numbers rise as a header's do, so they're never removed, and never count against another line.
+fn references_in(source: [Line]) -> Set<Int> {
+  var found = Set<Int>(), list = List<Int>()
+  for at, line in source {
+    if labels.refers_to_page(line.text) { _ = found.add(line.number) }
+    if not labels.is_list_entry(line.text) { continue }
+    list.push(line.number)
+    if source.get(at + 1) is some(next) and continues_list(line, next) { continue }
+    if list.size >= shortest_list { found.extend(list) }
+    list.clear()
+  }
+
+  found
+}
+
+// A footer meets a header at a page's edge, so only lines with leaders carry a list over one.
+fn continues_list(entry: Line, next: Line) -> Bool {
+  labels.is_list_entry(next.text)
+    and (next.gap != :page or labels.has_leader(entry.text) and labels.has_leader(next.text))
 }
 
 // Where a line stands among the others.
@@ -64,10 +89,11 @@ fn spots_of(source: [Line]) -> List<Spot> {
   spots
 }
 
-fn find(source: [Line]) -> Set<Int> {
+fn find(source: [Line], spared: Set<Int>) -> Set<Int> {
   spots = spots_of(source)
   var numbered = List<Candidate>(), titles = Map<Text, List<Spot>>()
   for at, line in source {
+    if spared.has(line.number) { continue }
     if labels.numbered(line.text) is some(label) {
       numbered.push(Candidate { spot: spots[at], label })
     }

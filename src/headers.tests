@@ -150,3 +150,34 @@ test "a reference or a list stays, even at the edge of every page" {
   page = each("{passage}{filler}\u{c}", "{filler}{passage}\u{c}")
   expect removed_from(joined(4, n => page.replace("#", "{n}"))).is_empty()
 }
+
+test "a list takes three entries, with nothing else between them" {
+  expect removed_from(joined(3, n => "Emma, page {n}\n\n")).is_empty()
+  expect removed_from(joined(2, n => "Emma, page {n}\n\n")).size == 2
+  expect removed_from(joined(3, n => "Emma, page {n}\n\nShe left.\n")).size == 3
+  expect removed_from(joined(3, n => "Emma, page {n}\n\u{c}")).size == 3
+}
+
+test "other numbered lines don't make a header part of a list" {
+  expect removed_from(joined(3, n => "Page {n} of 9\n\n")).size == 3
+  expect removed_from(
+    joined(3, n => "\nEmma, page {n}\n\nPART {n}\n\nCHAPTER 1\n\n{whole_page}")
+  ).size == 3
+  expect removed_from(joined(3, n => "{filler}from 1812\n\nEmma, page {n}\n\nto 1815.\n")).size == 3
+}
+
+test "a list's entries may read like prose or like a heading" {
+  entry = each("Chapter 2 .... 5", "The Letter 5", "A Rainy Day 5", "apples, 5", "Who Came? 5.")
+  expect removed_from("Lesson 1, page 3\n{entry}\nLesson 3, page 7\n").is_empty()
+}
+
+test "a table of contents carries on over a page's edge" {
+  expect removed_from(
+    joined(4, n => "Lesson {n} .... page {n + 2}\n" + if n == 2 { "\u{c}" } else { "" })
+  ).is_empty()
+}
+
+test "a list doesn't make a later line like it look like a header" {
+  contents = joined(3, n => "Lesson {n} .... page {n}\n")
+  expect removed_from("{contents}PART TWO\nLesson 4 .... page 4\n").is_empty()
+}

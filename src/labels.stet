@@ -70,6 +70,43 @@ pub fn numbered(line: Str) -> Numbered? {
   Numbered { title: title.join(" "), number, says_page, is_spread }
 }
 
+// The pages before a book's first chapter have small Roman numerals.
+fn is_page_number(token: Str) -> Bool {
+  not token.is_empty()
+    and (token.chars.all(c => c.is_digit()) or token.chars.all(c => c is 'i' | 'v' | 'x'))
+}
+
+fn last_token(text: Str) -> Str {
+  unicode.split_suffix_where(text, sentences.is_letter_or_digit).1
+}
+
+// Says whether the line sends the reader to a page, as "See the map on page 40" does.
+pub fn refers_to_page(line: Str) -> Bool {
+  text = line.lower_ascii().replace("\u{a0}", " ")
+  parts = text.split_text(" page ").list()
+  any i in 1..parts.size {
+    last_token(parts[i - 1]) is "see" | "on" | "to" | "at" | "from"
+      and tokens_of(parts[i]).first() is some(number)
+      and is_page_number(number)
+  }
+}
+
+// Says whether the line has words and then a page number, as "Lesson 1 .... page 3" does.
+pub fn is_list_entry(line: Str) -> Bool {
+  (before, number) = unicode.split_suffix_where(sentences.bare(line), sentences.is_letter_or_digit)
+  if not is_page_number(number) { return false }
+
+  // The number isn't a page's in "CHAPTER 3" or "He was born in 1812."
+  tokens = tokens_of(before)
+  is_set_off = unicode.lower(last_token(before.trim_suffix(" "))) is "" | "page" | "pg"
+  if not is_set_off and (tokens.all(is_counted) or is_prose(line)) { return false }
+
+  tokens.any(token => not is_page_number(token) and token is not "page" | "pg" | "of")
+}
+
+// Says whether a row of dots leads across the line, as it does in a table of contents.
+pub fn has_leader(line: Str) -> Bool { line.contains("...") or line.contains(". . .") }
+
 // Returns the line's words if it could be a title that's repeated on every page.
 pub fn title(line: Str) -> Text? {
   words = lines.words_in(line)

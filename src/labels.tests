@@ -38,7 +38,16 @@ test "a running title isn't speech, a caption or the middle of a sentence" {
   expect title(each("\"NO!\"", "and then", "* * *", "[Illustration]")) is none
 }
 
+test refers_to_page {
+  "Answers on page\u{a0}212"     => true
+  "The title page is on page 3"  => true
+  "Notes on Page Design      12" => false
+  "Notes on Pageants      12"    => false
+}
+
 test "any line can be read" (line: Text) {
   _ = numbered(line)
   _ = title(line)
+  _ = refers_to_page(line)
+  _ = is_list_entry(line)
 }

@@ -3,6 +3,8 @@
 ## Open questions
 - **What if a real header touches a list?** `The Long Walk, page 3` just above or below a table of
   contents has words and then a page number too. It's taken for part of the list, and stays.
+- **What if an older shelf left out a page reference exactly at the place?** It's given first, and then
+  the word that was next, since rule 1 says that no word is skipped.
 
 ## Rules that must always hold
 1. I get every word of my book once and in order, apart from marked recaps and old page headers.
@@ -33,6 +35,8 @@
 - "Page 3 of 9", "CHAPTER 3" and a line of prose that happens to end with a number aren't entries of a list. A form feed ends a list, unless the lines on both sides have a row of dots.
 - `--keep-headers` lasts until that book is opened without it.
 - After an edit, text that's put in at the place or after it gets read, and text that's put in earlier doesn't. A sentence that was rewritten just before the place is given again.
+- A place in an older shelf stays at its word, even inside a sentence. References that it left out earlier in the book aren't given unless the reader goes back.
+- If the place is inside a sentence, `again` finishes that sentence, and moves the place to its end.
 - The place is lost if the 100 words on each side of it are gone, or the file is another book. Nothing is then printed until the file is put right, or `back`, `skip` or `--restart` gives a place.
 - A newly opened file takes over a known book's place if they share over three quarters of their words.
 - `back` and `skip` only move the place. Among the closest matches in the book, they take the nearest in their direction, or the first if the place is lost.

@@ -6,8 +6,13 @@ import ./editions
 
 // `words` are the ones that the bookmark counts. They're kept, to compare with the file as it is
 // now.
-pub data Entry { path: Text, keeps_headers: Bool, words: List<Text>, bookmark: Bookmark }
-  where bookmark.is_within(words.size)
+pub data Entry {
+  path: Text,
+  keeps_headers: Bool,
+  words: List<Text>,
+  has_references: Bool = false,  // In an older shelf, `words` may lack page references and lists.
+  bookmark: Bookmark,
+} where bookmark.is_within(words.size)
 
 pub Entry is Json
 
@@ -17,6 +22,10 @@ pub fn Entry.bookmark_in(self, now: [Word]) -> Bookmark? {
   claim if texts_of(now) == @words { result is some(found) and found.place == @bookmark.place }
 
   if texts_of(now) == @words { return @bookmark }
+  if not @has_references and editions.align_restored(@words, now) is some(restored) {
+    return @bookmark.carried(restored)
+  }
+
   alignment = editions.align(@words, now)
 
   // Different books can share a licence or a preface, so most of the shorter one has to match.
@@ -34,7 +43,13 @@ pub fn Entry.is_edition(self, other: [Word]) -> Bool {
 }
 
 pub fn Entry.with_place(self, now: [Word], bookmark: Bookmark) -> Entry {
-  Entry { path: @path, keeps_headers: @keeps_headers, words: texts_of(now), bookmark }
+  Entry {
+    path: @path,
+    keeps_headers: @keeps_headers,
+    words: texts_of(now),
+    has_references: true,
+    bookmark,
+  }
 }
 
 fn texts_of(words: [Word]) -> List<Text> { words.map(word => word.text) }

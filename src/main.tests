@@ -298,6 +298,56 @@ test "the place is kept when the book moves to another file" with scenarios {
   })
 }
 
+// Opens the text, and saves a place as the program did while it still left out page references.
+fn open_with_old_shelf(text: Str, behind: Str, ahead: Str) {
+  write_file("book.txt", text)
+  shelf_path = "home/.local/state/reading/shelf.json"
+  saved = read_file(shelf_path) else panic("a book is open")
+  words = "{behind} {ahead}".words().map(word => "\"{word.replace("\"", "\\\"")}\"").join(",")
+  write_file(
+    shelf_path,
+    saved.cut_text(`"keeps_headers"`).0
+      + `"keeps_headers":false,"words":[`
+      + words
+      + `],"bookmark":{"place":`
+      + "{behind.words().count()}"
+      + `,"history":[{"from":0,"was_portion":true}]}}]}`,
+  )
+}
+
+test "an old place that's now inside a sentence is read on from" with scenarios {
+  with_book(() => {
+    at = storm.find_bytes("Bring her") else panic("it's in the story")
+    open_with_old_shelf(storm, storm[..at], storm[at..])
+    expect read_next() == one_line(storm[at..])
+  })
+}
+
+test "an old place is kept when references come back, however few words are between them"
+    with scenarios {
+  answer = each("Yes.", "They won.", "It was on the first day.")
+  read_count = each(1..=3)
+  with_book(() => {
+    lessons = List.filled_by(4, n => "Question {n}?\nAnswers on page 21{n}\n{answer}\n\n")
+    old_lessons = List.filled_by(4, n => "Question {n}? {answer}")
+    open_with_old_shelf(
+      lessons.join(""),
+      old_lessons[..read_count].join(" "),
+      old_lessons[read_count..].join(" "),
+    )
+    expect read_next() == one_line(lessons[read_count..].join(""))
+    expect say("undo").contains("Next comes: Question {read_count}?")
+  })
+}
+
+test "a sentence that gains a word just before the place is given again" with scenarios {
+  with_book(() => {
+    last = last_number(read_next())
+    write_file("book.txt", numbered_book(1, 300).replace("n{last} here.", "n{last} not here."))
+    expect read_next().starts_with("This is sentence n{last} not here.")
+  })
+}
+
 test "a finished book carries on when more is added" with scenarios {
   with_book(() => {
     for _ in 0..4 { _ = read_next() }

@@ -10,7 +10,12 @@ pub fn find(words: [Text]) -> List<Bool> {
   // These are the words where the open ones began. A mark after a digit may only mean inches, so
   // the quotation that it closed can be closed again.
   var quotations = List<Int>(), brackets = List<Int>(), maybe_open: Int? = none
+  var next_text = 0  // The next word that isn't just punctuation.
   for at, word in words {
+    while next_text <= at or next_text < words.size and not has_text(words[next_text]) {
+      next_text += 1
+    }
+
     for (offset, c) in unicode.char_indices(word) {
       match c {
         '(' | '[' => brackets.push(at)
@@ -21,7 +26,7 @@ pub fn find(words: [Text]) -> List<Bool> {
             quotations.push(at)
           } else if (quotations.pop() else maybe_open) is some(start) {
             maybe_open = if mark.follows_digit() { start } else { none }
-            if start < at and mark.sentence_goes_on(words[at - 1], words[at + 1..]) {
+            if start < at and mark.sentence_goes_on(words[at - 1], words.get(next_text) else "") {
               is_tied[start..at].fill(true)
             }
           }
@@ -46,7 +51,7 @@ fn is_first(words: [Text], at: Size, quotation_start: Int?) -> Bool {
     or sentences.has_stop(words[previous]) and not sentences.starts_in_lower_case(words[at])
 }
 
-fn has_text(word: Str) -> Bool { not sentences.bare(word).is_empty() }
+fn has_text(word: Str) -> Bool { word.chars.any(sentences.is_letter_or_digit) }
 
 // A double quotation mark, and the rest of the word that it's in.
 data Mark { before: Str, shape: Char, after: Str }
@@ -65,12 +70,10 @@ fn Mark.opens(self, is_in_quotation: Bool) -> Bool {
 fn Mark.follows_digit(self) -> Bool { @before.chars.last() is some('0'..='9') }
 
 // Says whether the sentence goes on after this closing mark, given the words around the mark's own.
-fn Mark.sentence_goes_on(self, previous: Str, following: [Text]) -> Bool {
+fn Mark.sentence_goes_on(self, previous: Str, next: Str) -> Bool {
   inside =
     unicode.trim_where(if @before.is_empty() { previous } else { @before }, sentences.is_closer)
   outside = unicode.trim_where(@after, sentences.is_closer)
   if inside.ends_with(",") or outside.starts_with(",") { return true }
-  if has_text(@after) { return sentences.starts_in_lower_case(@after) }
-  following.first_where(word => has_text(word)) is some(next)
-    and sentences.starts_in_lower_case(next)
+  sentences.starts_in_lower_case(if has_text(@after) { @after } else { next })
 }

@@ -130,19 +130,31 @@ table Layout | text: Str {
   no_feeds   | "\nHEADER\n\nBODY"
 }
 
-fn expect_only_headers_removed(body: Str, header: Header, layout: Layout) {
-  page = layout.text.replace("HEADER", header.text).replace("BODY", body)
-  expect removed_from(joined(4, n => page.replace("#", "{n + 10}")))
-    == List.filled_by(4, i => header.text.replace("#", "{i + 11}"))
-}
-
 test "every header goes, and every line of the book stays" (
   passages: List<Passage>,
   header: Header,
   layout: Layout,
 ) {
-  body = filler + passages.map(passage => "{passage.text}{filler}").join("")
-  expect_only_headers_removed(body, header, layout)
+  set_time_limit(120s)
+
+  // Each pair of passages is on three pages running, as a header would be.
+  var text = "", expected = List<Text>()
+  for pair in passages.chunks(2) {
+    body = filler + pair.map(passage => "{passage.text}and so they went on.\n").join("")
+    for _ in 0..3 {
+      number = "{expected.size + 1}"
+      text.add(
+        layout.text.replace("HEADER", header.text).replace("BODY", body).replace("#", number)
+      )
+      expected.push(header.text.replace("#", number))
+    }
+  }
+
+  expect removed_from(text) == expected
+}
+
+test "numbered lines stay if they're too far apart to head pages" {
+  expect removed_from(joined(4, n => "\nCarry On  Page {n}\n\n{filler.repeat(100)}")).is_empty()
 }
 
 test "a reference or a list stays, even at the edge of every page" {

@@ -73,6 +73,8 @@ every line that's left out. If one belongs to the book, type `reading open book.
 ## What's only tested
 - Reading the file into words, and telling page headers from the book's own lines.
 - Gathering a portion's words into paragraphs, its recap, and fitting it to the chosen length.
+- Where sentences end, including those with speech in them.
+- That a place from before page references were kept is still at its word.
 - Finding a phrase, and `undo`.
 - Writing the PDF. A test reads a book of over 560,000 words back out of the PDFs, word for word,
   while the settings and the file change. It checks their structure too, but no test draws them.

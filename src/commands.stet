@@ -50,6 +50,8 @@ pub fn open(file: Path, keeps_headers: Bool, restarts: Bool) {
 
 // Reads the book afresh, and finds the place in it.
 fn resume(current: Entry) -> (List<Word>, Bookmark) {
+  claim if succeeds { current.bookmark_in(result.0) == result.1 }
+
   words = source.read_book(current.path, current.keeps_headers)
   found = current.bookmark_in(words) else fail lost_place()
   (words, found)
@@ -91,6 +93,20 @@ fn announce(page_count: Int, words: [Word], span: Span) {
 pub type Direction = back | ahead
 
 pub fn seek(typed: Str, direction: Direction) {
+  // The place moves in the direction that was asked for, by one move that can be undone.
+  claim before shelf.save(now) {
+    last shelf.load returned was
+      and last source.read_book returned words
+      and now.only_moves_place(was, words)
+      and if was.current().bookmark_in(words) is some(mark) {
+        moved = now.current().bookmark
+        moved.follows(mark)
+          and if direction == :back { moved.place < mark.place } else { moved.place > mark.place }
+      }
+  }
+
+  claim if succeeds { shelf.save returned _ }
+
   var saved = shelf.load()
   current = saved.current()
   words = source.read_book(current.path, current.keeps_headers)
@@ -121,6 +137,17 @@ fn nearest(matches: [Size], words: [Word], place: Size, direction: Direction) ->
 }
 
 pub fn undo() {
+  // What's saved is the bookmark as it was one move earlier.
+  claim before shelf.save(now) {
+    last shelf.load returned was
+      and last source.read_book returned words
+      and now.only_moves_place(was, words)
+      and was.current().bookmark_in(words) is some(mark)
+      and mark.follows(now.current().bookmark)
+  }
+
+  claim if succeeds { shelf.save returned _ }
+
   var saved = shelf.load()
   var (words, mark) = resume(saved.current())
   if not mark.undo() { fail error.other("There's nothing to undo.") }

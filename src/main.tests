@@ -447,6 +447,16 @@ test "a repeated portion is finished if an edit has lengthened its last sentence
   })
 }
 
+test "there's no portion to repeat after a skip, until the skip is undone" with scenarios {
+  with_book(() => {
+    first = read_next()
+    _ = say("skip n250")
+    expect refusal("again").contains("no portion to repeat")
+    _ = say("undo")
+    expect new_words(say("again --text")) == first
+  })
+}
+
 test "each move can be undone, even after the file changes" with scenarios {
   with_book(() => {
     last = last_number(read_next())

@@ -16,8 +16,24 @@ pub fn Shelf.current(self) -> read Entry {
   @books.last() else fail error.other("No book is open yet. Type: reading open FILE")
 }
 
+// Says whether this differs from `was` only in the current book's bookmark, and the words that it
+// counts.
+pub spec fn Shelf.only_moves_place(self, was: Shelf, words: [Word]) -> Bool {
+  @preferences == was.preferences
+    and @books.last() is some(now)
+    and was.books.last() is some(before)
+    and identical(@books[..@books.size - 1], was.books[..was.books.size - 1])
+    and now.path == before.path
+    and now.keeps_headers == before.keeps_headers
+    and now.words == words.map(word => word.text)
+    and now.has_references
+}
+
 // Moves the place in the current book, whose words are now these.
 pub fn Shelf.keep_place(edit self, words: [Word], bookmark: Bookmark) {
+  claim @only_moves_place(old self, words)
+  claim @books.last() is some(current) and identical(current.bookmark, bookmark)
+
   edit current = @books.last() else panic("a book is open")
   current = current.with_place(words, bookmark)
 }

@@ -59,9 +59,45 @@ fn resume(current: Entry) -> (List<Word>, Bookmark) {
 
 pub type Which = next | again
 
+// Says whether `moved` is `mark` after the portion `start..moved.place` has been given.
+spec fn is_past_portion(moved: Bookmark, mark: Bookmark, which: Which, start: Size) -> Bool {
+  match which {
+    :next => start == mark.place and moved.follows(mark)
+    :again => mark.portion_start() == start and moved.place >= mark.place
+  }
+}
+
 pub fn prepare(which: Which, medium: Medium) {
   // The place is only saved once the pages have been made.
   claim before shelf.save(_) { output.deliver returned _ }
+  claim output.deliver.calls.size <= 1
+  claim if succeeds {
+    after output.deliver(_, _, _) returned _ { shelf.save returned _ }
+  }
+
+  // The place that's saved is the end of the portion that was delivered, and is at a break.
+  claim before shelf.save(now) {
+    last shelf.load returned was
+      and last source.read_book returned words
+      and last output.Medium.spell returned spelled
+      and last output.deliver(sheets, style, used) returned _
+      and now.only_moves_place(was, words)
+      and was.current().bookmark_in(words) is some(mark)
+      and now.books.last() is some(current)
+      and current.bookmark.portion_start() is some(start)
+      and is_past_portion(current.bookmark, mark, which, start)
+      and start < current.bookmark.place <= spelled.size
+      and book.can_stop_at(words, current.bookmark.place)
+      and spelled == medium.spell(words)
+      and sheets == sitting.compose(spelled, start, current.bookmark.place, was.preferences)
+      and style == was.preferences.style
+      and used == medium
+  }
+
+  // Only a finished book has no next portion.
+  claim if succeeds and output.deliver never called {
+    last resume returned found and found.1.place >= found.0.size
+  }
 
   var saved = shelf.load()
   var (words, mark) = resume(saved.current())

@@ -10,6 +10,17 @@ pub type Medium = pdf | text
 
 // Returns the words as the medium will show them, since that's what has to be measured.
 pub fn Medium.spell(self, words: [Word]) -> List<Word> {
+  claim result.size == words.size
+  claim every i, word in words {
+    result[i].pause == word.pause
+      and result[i].ends_paragraph == word.ends_paragraph
+      and if self == :text {
+        result[i].text == word.text
+      } else {
+        result[i].text == font.spell(word.text)
+      }
+  }
+
   if self == :text { return copy words }
   words.map(word => Word { ..word, text: font.spell(word.text) })
 }
@@ -21,6 +32,13 @@ pub fn pdf_path() -> Path {
 
 pub fn deliver(sheets: [Page], style: Style, medium: Medium) {
   claim if succeeds { io.save returned _ or io.write_stdout returned _ }
+  claim before io.save(_, contents, _) {
+    medium == :pdf and contents == pdf.render(sheets, style).bytes
+  }
+
+  claim before io.write_stdout(contents) {
+    medium == :text and contents == pages.as_text(sheets).bytes
+  }
 
   match medium {
     :pdf => io.save(pdf_path(), pdf.render(sheets, style))

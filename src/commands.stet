@@ -21,6 +21,16 @@ fn lost_place() -> error.Error {
 }
 
 pub fn open(file: Path, keeps_headers: Bool, restarts: Bool) {
+  // Opening a book moves no place unless it restarts, and then only the place in that file.
+  claim before shelf.save(now) {
+    last shelf.load returned was
+      and last io.real_path returned path
+      and now.preferences == was.preferences
+      and every known in was.books {
+        restarts and known.path == path or any kept in now.books { kept.has_place_of(known) }
+      }
+  }
+
   path = io.real_path(file)
   words = source.read_book(path, keeps_headers)
   var saved = shelf.load()

@@ -16,10 +16,14 @@ pub data Entry {
 
 pub Entry is Json
 
+pub spec fn Entry.has_place_of(self, other: Entry) -> Bool {
+  @bookmark == other.bookmark and @words == other.words and @has_references == other.has_references
+}
+
 // Returns the bookmark for the book as it is now, or none if the place can't be found in it.
 pub fn Entry.bookmark_in(self, now: [Word]) -> Bookmark? {
-  // If the words haven't changed, nor has the place.
-  claim if texts_of(now) == @words { result is some(found) and found.place == @bookmark.place }
+  // If the words haven't changed, nor has the place, or any move that can be undone.
+  claim if now.map(word => word.text) == @words { result == @bookmark }
 
   if texts_of(now) == @words { return @bookmark }
   if not @has_references and editions.align_restored(@words, now) is some(restored) {

@@ -41,7 +41,38 @@ data Open {
 
 Open is cli.Cli
 
+// Nothing is written but the shelf and the pages, and only these commands save the shelf. Each of
+// them claims what it saves.
+claim never uses files except [files.read, shelf.lock, shelf.save, output.deliver]
+
+claim never uses shelf.save except [
+  commands.open,
+  commands.prepare,
+  commands.seek,
+  commands.undo,
+  commands.adjust,
+]
+
 fn run(options: Options) {
+  // A place only moves for the commands that are meant to move it.
+  claim before commands.open(_, _, restarts) {
+    options.command is some(:open(_, open)) and restarts == open.restart
+  }
+
+  claim before commands.prepare(which, _) {
+    if which == :next { options.command is none | some(:next) } else { options.command == :again }
+  }
+
+  claim before commands.seek(_, direction) {
+    if direction == :back {
+      options.command is some(:back(_))
+    } else {
+      options.command is some(:skip(_))
+    }
+  }
+
+  claim before commands.undo() { options.command == :undo }
+
   medium: output.Medium = if options.text { :text } else { :pdf }
   _lock = shelf.lock()
   match options.command else Command.next {

@@ -1,5 +1,6 @@
 // A book as a list of words, each of which knows what kind of break follows it.
 import unicode
+import ./ink
 import ./lines { Line }
 import ./sentences
 import ./ties
@@ -43,7 +44,16 @@ pub fn sentence_end(words: [Word], at: Size) -> Size {
   words.size
 }
 
-pub fn quote(words: [Word]) -> Text { words.map(word => word.text).join(" ") }
+pub spec fn ink_of(words: [Word]) -> [Int] { words.flat_map(word => ink.of_text(word.text)) }
+
+pub fn quote(words: [Word]) -> Text {
+  claim ink.of_text(result) == ink_of(words)
+
+  texts = words.map(word => word.text)
+  proof ink.spaces_add_none(texts)
+  proof flat_map_same(texts, text => ink.of_text(text), words, word => ink.of_text(word.text))
+  texts.join(" ")
+}
 
 type Paragraph = List<Text> where it.size > 0
 

@@ -1,5 +1,6 @@
 // Lays paragraphs out on numbered pages. Lengths on paper are in points.
 import ./font
+import ./ink
 import ./wrap { Measure }
 
 pub type TypeSize = Int where 12 <= it <= 144, "has to be from 12 to 144 points"
@@ -33,17 +34,28 @@ spec fn is_narrow_enough(row: [Char], style: Style) -> Bool {
     and row.sum(c => font.advance(c)) * style.size <= (style.paper.width - 2 * margin) * 1000
 }
 
+pub spec fn keep_to_width(pages: [Page], style: Style) -> Bool {
+  every page in pages {
+    is_narrow_enough(page.footer, style) and every row in page.rows { is_narrow_enough(row, style) }
+  }
+}
+
+pub spec fn ink_on(pages: [Page]) -> [Int] { pages.flat_map(page => ink.of_rows(page.rows)) }
+
 pub fn lay_out(paragraphs: [Text], style: Style) -> List<Page> {
   // No line, not even a page number, is wider than the chosen width or the space between the
   // margins.
-  claim every page in result {
-    is_narrow_enough(page.footer, style) and every row in page.rows { is_narrow_enough(row, style) }
-  }
+  claim keep_to_width(result, style)
+
+  // The pages have all of the paragraphs' text, once and in order.
+  claim ink_on(result) == ink.of_texts(paragraphs)
 
   measure = style.measure()
   sheets = paginate(rows_of(paragraphs, measure), style.rows_per_page())
   var pages = List<Page>()
   for at, rows in sheets {
+    invariant ink_on(pages) == sheets[..at].flat_map(sheet => ink.of_rows(sheet))
+
     page = Page { rows, footer: footer(at + 1, sheets.size, measure) }
     proof fits_on_paper(page.footer, style)
     pages.push(page)
@@ -58,13 +70,26 @@ proof fn fits_on_paper(row: [Char], style: Style) {
 
 fn rows_of(paragraphs: [Text], measure: Measure) -> List<List<Char>> {
   claim every row in result { measure.fits(row) }
+  claim ink.of_rows(result) == ink.of_texts(paragraphs)
 
   var rows = List<List<Char>>()
-  for paragraph in paragraphs {
+  for at, paragraph in paragraphs {
+    invariant ink.of_rows(rows) == ink.of_texts(paragraphs[..at])
+
     if not rows.is_empty() { rows.push([]) }
-    for line in wrap.wrap(paragraph.char_list(), measure) { rows.push(line.printed()) }
+    rows.append(paragraph_rows(paragraph, measure))
   }
 
+  rows
+}
+
+fn paragraph_rows(paragraph: Str, measure: Measure) -> List<List<Char>> {
+  claim every row in result { measure.fits(row) }
+  claim ink.of_rows(result) == ink.of_text(paragraph)
+
+  lines = wrap.wrap(paragraph.char_list(), measure)
+  rows = lines.map(line => line.printed())
+  proof flat_map_same(rows, row => ink.of_row(row), lines, line => ink.of_row(line.text))
   rows
 }
 
@@ -75,6 +100,7 @@ fn paginate(rows: [List<Char>], per_page: Int) -> List<List<List<Char>>> {
   // Every line of text is on a page, once and in order, and no page is too long.
   claim result.flat_map(sheet => sheet).filter(row => row.size > 0)
     == rows.filter(row => row.size > 0)
+  claim result.flat_map(sheet => ink.of_rows(sheet)) == ink.of_rows(rows)
   claim every sheet in result {
     sheet.size <= per_page and every row in sheet { rows.has(row) }
   }

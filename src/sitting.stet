@@ -1,5 +1,6 @@
 // What's read at one sitting: a marked recap, and then as much new text as the reader can manage.
 import ./book { Word }
+import ./ink
 import ./pages { Page, Style }
 import ./portion
 import ./preferences { Preferences }
@@ -23,13 +24,30 @@ pub fn plan_end(words: [Word], start: Size, preferences: Preferences) -> Size {
 pub fn compose(words: [Word], start: Size, end: Size, preferences: Preferences) -> List<Page> {
   require start <= end <= words.size
 
+  // After the recap, the pages have each of those words once and in order, and no other.
+  claim pages.ink_on(result)
+    == ink.of_texts(recap_before(words, start, preferences))
+      + book.ink_of(words[start..end])
+      + closing_ink(words, end)
+  claim pages.keep_to_width(result, preferences.style)
+
   paragraphs = recap_before(words, start, preferences) + body(words, start, end)
   pages.lay_out(paragraphs, preferences.style)
 }
 
+spec fn closing_ink(words: [Word], end: Int) -> [Int] {
+  if end == words.size { ink.of_text("[End of the book]") } else { [] }
+}
+
 fn body(words: [Word], start: Size, end: Size) -> List<Text> {
+  require start <= end <= words.size
+  claim ink.of_texts(result) == book.ink_of(words[start..end]) + closing_ink(words, end)
+
   var paragraphs = List<Text>(), from = start
   for at in start..end {
+    invariant start <= from <= at and (from == at or at < end)
+    invariant ink.of_texts(paragraphs) == book.ink_of(words[start..from])
+
     if words[at].ends_paragraph or at + 1 == end {
       paragraphs.push(book.quote(words[from..at + 1]))
       from = at + 1

@@ -41,3 +41,38 @@ test "the search finds the largest size that fits" {
   room = each(0..12)
   expect largest_where(most, size => size <= room) == min(most, room)
 }
+
+table Sample | text: Str {
+  short      | "a"
+  accented   | "déjà"
+  long       | "extraordinarily"
+  compound   | "well-meaning"
+  hanging    | "pre-"
+  dash       | "--"
+  greek      | "λόγος"
+}
+
+type NarrowWidth = Int where 2 <= it <= 20
+
+// The claims on ink leave out spaces and hyphens, so this reads them back too.
+test "the pages keep the spaces between words, and the words' own hyphens" (
+  samples: List<(Sample, Bool)>,
+  width: NarrowWidth,
+  size: pages.TypeSize,
+) {
+  words = samples.map(((sample, ends_paragraph)) => Word { text: sample.text, ends_paragraph })
+  preferences = Preferences { style: Style { size, width } }
+  sheets = compose(words + [Word { text: "unread" }], 0, words.size, preferences)
+
+  // A row may be read in more than one way, so this keeps what's left after each.
+  var readings: List<Text> = [words.map(word => "{word.text} ").join("")]
+  for row in sheets.flat_map(page => page.rows).filter(row => not row.is_empty()) {
+    text = row.map(c => "{c}").join("")
+    var sources: List<Text> = ["{text} "]
+    if text.strip_suffix("-") is some(stem) { sources.append([text, stem]) }
+    rests = readings.flat_map(rest => sources.filter_map(source => copy rest.strip_prefix(source)))
+    readings = Set.of(rests).keys()
+  }
+
+  expect readings.has("")
+}

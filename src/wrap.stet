@@ -1,5 +1,6 @@
 // Breaks a paragraph into lines.
 import ./font
+import ./ink
 
 // The most that a line may hold, in characters and in thousandths of the type size. There's always
 // room for one character and a hyphen.
@@ -18,6 +19,7 @@ pub data Line { text: List<Char>, ending: Ending }
 
 pub fn Line.printed(self) -> List<Char> {
   claim result == @text or @ending == :hyphen and result == @text + ['-']
+  claim ink.of_row(result) == ink.of_row(@text)
 
   if @ending == :hyphen { @text + ['-'] } else { @text }
 }
@@ -32,10 +34,16 @@ pub fn wrap(paragraph: [Char], measure: Measure) -> List<Line> {
 
   // The lines have all of the paragraph, in order, and nothing else but the added hyphens.
   claim result.flat_map(line => source_of(line)) == paragraph
+  claim result.flat_map(line => ink.of_row(line.text)) == ink.of_row(paragraph)
 
   var lines = List<Line>(), done = 0
   while done < paragraph.size {
+    invariant lines.flat_map(line => ink.of_row(line.text)) == ink.of_row(paragraph[..done])
+
     line = first_line(paragraph[done..], measure)
+    prove paragraph[..done + source_of(line).size] == paragraph[..done] + source_of(line)
+    prove ink.of_row(source_of(line)) == ink.of_row(line.text)
+    proof ink.rows_join(paragraph[..done], source_of(line))
     done += line.text.size + if line.ending == :space { 1 } else { 0 }
     lines.push(line)
   }

@@ -47,6 +47,7 @@ pub fn sentence_end(words: [Word], at: Size) -> Size {
 pub spec fn ink_of(words: [Word]) -> [Int] { words.flat_map(word => ink.of_text(word.text)) }
 
 pub fn quote(words: [Word]) -> Text {
+  claim result == words.map(word => word.text).join(" ")
   claim ink.of_text(result) == ink_of(words)
 
   texts = words.map(word => word.text)

@@ -58,8 +58,24 @@ fn body(words: [Word], start: Size, end: Size) -> List<Text> {
   paragraphs
 }
 
+// Says whether the paragraphs have just the words `from..start`, between the recap's marks.
+spec fn is_recap(paragraphs: [Text], words: [Word], from: Int, start: Int) -> Bool {
+  0 <= from <= start <= words.size
+    and paragraphs is [recap, "[New reading]"]
+    and any mark in ["[Recap] ", "[Recap] ... "] {
+      recap.bytes == mark.bytes + words[from..start].map(word => word.text).join(" ")
+    }
+}
+
 // A recap is kept to a third of the sitting, unless even the shortest takes more.
 fn recap_before(words: [Word], start: Size, preferences: Preferences) -> List<Text> {
+  // Every portion but the first repeats up to 30 of the words just before it, and marks them.
+  claim if start == 0 {
+    result.is_empty()
+  } else {
+    any from in start - 30..start { is_recap(result, words, from, start) }
+  }
+
   if start == 0 { return [] }
   most_words = largest_where(longest_recap, size => {
     rows_needed(recap_of(words, start, size), preferences.style) * 3 <= preferences.rows()
@@ -69,6 +85,8 @@ fn recap_before(words: [Word], start: Size, preferences: Preferences) -> List<Te
 }
 
 fn recap_of(words: [Word], start: Size, most_words: Size) -> List<Text> {
+  claim is_recap(result, words, portion.recap_start(words, start, most_words), start)
+
   from = portion.recap_start(words, start, most_words)
   lead = if book.sentence_start(words, from) == from { "" } else { "... " }
   ["[Recap] {lead}{book.quote(words[from..start])}", "[New reading]"]

@@ -5,8 +5,7 @@ import ./book { Word }
 import ./bookmark { Bookmark, Span }
 import ./entry { Entry }
 import ./font
-import ./headers
-import ./lines
+import ./lines { Line }
 import ./output { Medium }
 import ./phrase
 import ./preferences { Change }
@@ -230,20 +229,38 @@ pub fn adjust(change: Change) {
 }
 
 pub fn list_headers() {
+  // It lists just the lines that are left out of the current book.
+  claim before print_headers(listed) {
+    last shelf.load returned saved
+      and if saved.current().keeps_headers {
+        listed.is_empty()
+      } else {
+        last source.read_parts returned parts and listed == parts.1
+      }
+  }
+
+  claim if succeeds { print_headers.calls.size == 1 }
+  claim never uses Stdout except [print_headers]
+
   saved = shelf.load()
   current = saved.current()
-  removed = if current.keeps_headers {
-    []
-  } else {
-    headers.remove(source.read_lines(current.path)).1
+  print_headers(
+    if current.keeps_headers { [] } else { source.read_parts(current.path, keeps_headers: false).1 }
+  )
+}
+
+fn print_headers(removed: [Line]) {
+  // Each is printed once and in order, and then there's one line more, with their count.
+  claim Console.print.calls.size == removed.size + 1
+  claim before Console.print(text) {
+    if removed.get(Console.print.calls.size) is some(line) { text == listing(line) }
   }
 
-  for line in removed {
-    Console.print("Line {line.number}: {lines.words_in(line.text).join(" ")}")
-  }
-
+  for line in removed { Console.print(listing(line)) }
   Console.print("{removed.size.with_noun("line is", "lines are")} left out as page headers.")
 }
+
+fn listing(line: Line) -> Text { "Line {line.number}: {lines.words_in(line.text).join(" ")}" }
 
 fn progress(place: Size, size: Size) -> Text {
   if place == 0 { return "You are at the beginning." }

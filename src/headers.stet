@@ -6,26 +6,46 @@ import ./lines { Line }
 import ./sentences
 
 // Returns the lines of the book itself, and the ones that were removed.
-pub fn remove(take source: List<Line>) -> (List<Line>, List<Line>) {
-  spared = references_in(source)
-  var kept = source, removed = List<Line>()
+pub fn remove(source: [Line]) -> (List<Line>, List<Line>) {
+  // The removed lines are lines of the file, each once and in order.
+  claim result.1 == source.filter(line => result.1.has(line))
 
-  // Removing a page number shows where its page ended, which can give away a title beside it.
-  for _ in 0..2 {
-    found = find(kept, spared)
-    var rest = List<Line>()
-    for at, line in kept {
-      if found.has(at) {
-        removed.push(line)
-      } else {
-        rest.push(Line { ..line, gap: if found.has(at - 1) { :page } else { line.gap } })
-      }
-    }
+  // The book is every other line, once and in order.
+  claim contents(result.0) == contents(source.filter(line => not result.1.has(line)))
 
-    kept = rest
+  found = header_numbers(source)
+  removed = source.filter(line => found.has(line.number))
+  prove every line in source { removed.has(line) == found.has(line.number) }
+  (without(source, found), removed)
+}
+
+// Removing a line changes the gap before the next one, but nothing else about it.
+spec fn contents(source: [Line]) -> [(Int, [u8])] {
+  source.map(line => (line.number, line.text.bytes))
+}
+
+// An old page ended wherever a line is left out.
+fn without(source: [Line], numbers: Set<Int>) -> List<Line> {
+  claim contents(result) == contents(source.filter(line => not numbers.has(line.number)))
+
+  var rest = List<Line>()
+  for at, line in source {
+    if numbers.has(line.number) { continue }
+    begins_page = at > 0 and numbers.has(source[at - 1].number)
+    rest.push(Line { ..line, gap: if begins_page { :page } else { line.gap } })
   }
 
-  (kept, removed.sorted_by(line => line.number))
+  rest
+}
+
+// Returns the line numbers of the headers.
+fn header_numbers(source: [Line]) -> Set<Int> {
+  spared = references_in(source)
+  var found = find(source, spared)
+
+  // Removing a page number shows where its page ended, which can give away a title beside it.
+  found.add_all(find(without(source, found), spared))
+  found
 }
 
 const shortest_list = 3
@@ -54,7 +74,6 @@ fn continues_list(entry: Line, next: Line) -> Bool {
 
 // Where a line stands among the others.
 data Spot {
-  at: Int,
   line_number: Int,
   offset: Int,  // In bytes of text.
   page: Int,
@@ -73,7 +92,6 @@ fn spots_of(source: [Line]) -> List<Spot> {
     next = source.get(at + 1)
     follows_stop = at == 0 or sentences.has_stop(source[at - 1].text)
     spots.push(Spot {
-      at,
       line_number: line.number,
       offset,
       page,
@@ -125,19 +143,19 @@ data Candidate { spot: Spot, label: Numbered }
 fn page_numbers(candidates: [Candidate]) -> Set<Int> {
   var found = Set<Int>()
   for run in rising_runs(candidates) {
-    if is_page_numbering(run) { found.extend(run.map(each => each.spot.at)) }
+    if is_page_numbering(run) { found.extend(run.map(each => each.spot.line_number)) }
   }
 
   // A short chapter's title may head just one page, whose number fits in with its neighbors'.
   var strays = List<Int>()
   for i, each in candidates {
     fits_in = candidates.get(i - 1) is some(before)
-      and found.has(before.spot.at)
+      and found.has(before.spot.line_number)
       and Int(before.label.number) + 1 == each.label.number
       and each.spot.offset - before.spot.offset <= longest_stride
       and (each.label.is_spread and before.label.is_spread or is_on_next_page(before, each))
     is_plain = each.label.says_page and each.label.title.is_empty() and each.spot.stands_alone
-    if fits_in or is_plain { strays.push(each.spot.at) }
+    if fits_in or is_plain { strays.push(each.spot.line_number) }
   }
 
   found.extend(strays)
@@ -215,5 +233,7 @@ fn running_title(title: Str, repeats: [Spot]) -> List<Int> {
   }
 
   // The first time that it appears, it may be the real title of a story or a chapter.
-  headers.filter(spot => spot.at != repeats[0].at or not spot.follows_stop).map(spot => spot.at)
+  headers
+    .filter(spot => spot.line_number != repeats[0].line_number or not spot.follows_stop)
+    .map(spot => spot.line_number)
 }

@@ -7,6 +7,7 @@ import ./output
 import ./pages { Paper, TypeSize, Width }
 import ./preferences { PageCount }
 import ./shelf
+import ./source
 
 // Prepares the next portion of your book in large print.
 data Options {
@@ -72,6 +73,18 @@ fn run(options: Options) {
   }
 
   claim before commands.undo() { options.command == :undo }
+
+  // Once a book is open, every command reads that file, and leaves out the same lines.
+  claim before source.read_parts(path, keeps_headers) {
+    if options.command is some(:open(_, open)) {
+      keeps_headers == open.keep_headers
+    } else {
+      last shelf.load returned saved
+        and saved.books.last() is some(current)
+        and path == current.path
+        and keeps_headers == current.keeps_headers
+    }
+  }
 
   medium: output.Medium = if options.text { :text } else { :pdf }
   _lock = shelf.lock()

@@ -8,7 +8,7 @@ import ./lines { Line }
 import ./windows_1252
 
 // The path is one that the reader gave to `open`, now or in an earlier run.
-pub fn read_lines(path: Str) -> List<Line> {
+fn read_lines(path: Str) -> List<Line> {
   contents = io.read(system.any_path(path)) catch io.Error { reason: :missing, .. } {
     fail error.other("{path} is missing. If it has moved, type: reading open FILE")
   }
@@ -16,9 +16,28 @@ pub fn read_lines(path: Str) -> List<Line> {
   lines.split(decode(contents) else fail error.other("{path} isn't a plain text file."))
 }
 
-pub fn read_book(path: Str, keeps_headers: Bool) -> List<Word> {
+// Returns the lines of the book itself, and the ones that are left out as page headers.
+pub fn read_parts(path: Str, keeps_headers: Bool) -> (List<Line>, List<Line>) {
+  claim if succeeds {
+    last read_lines(from) returned every_line
+      and from == path
+      and if keeps_headers {
+        result.0 == every_line and result.1.is_empty()
+      } else {
+        result == headers.remove(every_line)
+      }
+  }
+
   every_line = read_lines(path)
-  words = book.of_lines(if keeps_headers { every_line } else { headers.remove(every_line).0 })
+  if keeps_headers { (every_line, []) } else { headers.remove(every_line) }
+}
+
+pub fn read_book(path: Str, keeps_headers: Bool) -> List<Word> {
+  claim if succeeds {
+    last read_parts(path, keeps_headers) returned parts and result == book.of_lines(parts.0)
+  }
+
+  words = book.of_lines(read_parts(path, keeps_headers).0)
   if words.is_empty() { fail error.other("{path} has no words in it.") }
   words
 }

@@ -13,10 +13,30 @@ pub fn remove(source: [Line]) -> (List<Line>, List<Line>) {
   // The book is every other line, once and in order.
   claim contents(result.0) == contents(source.filter(line => not result.1.has(line)))
 
-  found = header_numbers(source)
+  // A reference to a page is never removed, and nor is any of three list entries in a row.
+  claim every line in result.1 { not labels.refers_to_page(line.text) }
+  claim every at in 0..source.size {
+    if begins_list(source, at) {
+      every line in source[at..at + 3] { not result.1.has(line) }
+    }
+  }
+
+  found = header_numbers(source, references_in(source))
   removed = source.filter(line => found.has(line.number))
   prove every line in source { removed.has(line) == found.has(line.number) }
   (without(source, found), removed)
+}
+
+// Says whether the line `at` and the next two are entries of one list. A form feed ends a list,
+// unless the lines on both sides have a row of dots.
+spec fn begins_list(source: [Line], at: Int) -> Bool {
+  0 <= at <= source.size - 3
+    and (every i in at..at + 3 { labels.is_list_entry(source[i].text) })
+    and every i in at + 1..at + 3 {
+      if source[i].gap == :page {
+        labels.has_leader(source[i - 1].text) and labels.has_leader(source[i].text)
+      }
+    }
 }
 
 // Removing a line changes the gap before the next one, but nothing else about it.
@@ -39,8 +59,9 @@ fn without(source: [Line], numbers: Set<Int>) -> List<Line> {
 }
 
 // Returns the line numbers of the headers.
-fn header_numbers(source: [Line]) -> Set<Int> {
-  spared = references_in(source)
+fn header_numbers(source: [Line], spared: Set<Int>) -> Set<Int> {
+  claim every number in result { not spared.has(number) }
+
   var found = find(source, spared)
 
   // Removing a page number shows where its page ended, which can give away a title beside it.
@@ -53,8 +74,27 @@ const shortest_list = 3
 // Returns the line numbers of the book's own references to its pages, alone or in a list. Their
 // numbers rise as a header's do, so they're never removed, and never count against another line.
 fn references_in(source: [Line]) -> Set<Int> {
+  claim every line in source {
+    if labels.refers_to_page(line.text) { result.has(line.number) }
+  }
+
+  claim every at in 0..source.size {
+    if begins_list(source, at) {
+      every line in source[at..at + 3] { result.has(line.number) }
+    }
+  }
+
   var found = Set<Int>(), list = List<Int>()
   for at, line in source {
+    invariant list.size <= at
+    invariant every i in at - list.size..at { list.has(source[i].number) }
+    invariant list.is_empty() or at < source.size and labels.is_list_entry(source[at].text)
+    invariant every start in 0..at - list.size {
+      if begins_list(source, start) {
+        every i in start..start + 3 { found.has(source[i].number) }
+      }
+    }
+
     if labels.refers_to_page(line.text) { _ = found.add(line.number) }
     if not labels.is_list_entry(line.text) { continue }
     list.push(line.number)
@@ -84,6 +124,9 @@ data Spot {
 }
 
 fn spots_of(source: [Line]) -> List<Spot> {
+  claim result.size == source.size
+    and every at, line in source { result[at].line_number == line.number }
+
   is_paged = source.any(line => line.gap == :page)
   var spots = List<Spot>(), offset = 0, page = 0
   for at, line in source {
@@ -108,9 +151,16 @@ fn spots_of(source: [Line]) -> List<Spot> {
 }
 
 fn find(source: [Line], spared: Set<Int>) -> Set<Int> {
+  claim every number in result { not spared.has(number) }
+
   spots = spots_of(source)
   var numbered = List<Candidate>(), titles = Map<Text, List<Spot>>()
   for at, line in source {
+    invariant every each in numbered { not spared.has(each.spot.line_number) }
+    invariant every _, repeats in titles {
+      every spot in repeats { not spared.has(spot.line_number) }
+    }
+
     if spared.has(line.number) { continue }
     if labels.numbered(line.text) is some(label) {
       numbered.push(Candidate { spot: spots[at], label })
@@ -120,7 +170,12 @@ fn find(source: [Line], spared: Set<Int>) -> Set<Int> {
   }
 
   var found = page_numbers(numbered)
-  for title, repeats in titles { found.extend(running_title(title, repeats)) }
+  for title, repeats in titles {
+    invariant every number in found { not spared.has(number) }
+
+    found.extend(running_title(title, repeats))
+  }
+
   found
 }
 
@@ -141,6 +196,8 @@ fn is_evenly_spaced(spots: [Spot]) -> Bool {
 data Candidate { spot: Spot, label: Numbered }
 
 fn page_numbers(candidates: [Candidate]) -> Set<Int> {
+  claim every number in result { candidates.any(each => each.spot.line_number == number) }
+
   var found = Set<Int>()
   for run in rising_runs(candidates) {
     if is_page_numbering(run) { found.extend(run.map(each => each.spot.line_number)) }
@@ -165,6 +222,8 @@ fn page_numbers(candidates: [Candidate]) -> Set<Int> {
 // Groups the lines that have one title and numbers that rise. They may rise by up to four, since a
 // title is often on every other page, and a chapter's first page has none.
 fn rising_runs(candidates: [Candidate]) -> List<List<Candidate>> {
+  claim every run in result { run.all(each => candidates.has(each)) }
+
   var runs = List<List<Candidate>>(), run_ending_with = Map<(Text, Int), Int>()
   for each in candidates {
     number = Int(each.label.number)
@@ -214,6 +273,8 @@ fn is_on_next_page(before: Candidate, after: Candidate) -> Bool {
 // Returns which of the repeats of one line are page headers. A speaker's name or a refrain is at a
 // page's edge only by chance, and so only now and then.
 fn running_title(title: Str, repeats: [Spot]) -> List<Int> {
+  claim every number in result { repeats.any(spot => spot.line_number == number) }
+
   // One that ends like a sentence has to give itself away, by turning up inside others.
   interrupts_often =
     labels.is_in_title_case(title) and repeats.count(spot => spot.interrupts) * 3 >= repeats.size

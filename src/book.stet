@@ -58,15 +58,37 @@ pub fn quote(words: [Word]) -> Text {
 
 type Paragraph = List<Text> where it.size > 0
 
+spec fn joined(paragraphs: [Paragraph]) -> [Text] { paragraphs.flat_map(paragraph => paragraph) }
+
+spec fn keeps_ties(words: [Word], is_tied: [Bool]) -> Bool {
+  every at, word in words {
+    if is_tied.get(at) == true { word.pause == :midsentence }
+  }
+}
+
 pub fn parse(text: Str) -> List<Word> { of_lines(lines.split(text)) }
 
 pub fn of_lines(source: [Line]) -> List<Word> {
-  (paragraphs, is_tied) = paragraphs_of(source)
+  // Finding the breaks loses no word, and repeats none.
+  claim result.map(word => word.text) == words_of(blocks_of(source))
+
+  // No portion can end between words that are tied.
+  claim every at, is_tied in ties_in(blocks_of(source)) {
+    if is_tied { not can_stop_at(result, at + 1) }
+  }
+
+  (paragraphs, is_tied) = paragraphs_of(blocks_of(source))
   var words = List<Word>()
   for at, paragraph in paragraphs {
+    invariant words.map(word => word.text) == joined(paragraphs[..at])
+    invariant keeps_ties(words, is_tied)
+
     follows_break = words.last()?.pause != :midsentence
     var open_brackets = 0
     for i in 0..paragraph.size - 1 {
+      invariant words.map(each => each.text) == joined(paragraphs[..at]) + paragraph[..i]
+      invariant keeps_ties(words, is_tied)
+
       word = paragraph[i]
       open_brackets = brackets_after(word, open_brackets)
       is_end = open_brackets == 0
@@ -76,6 +98,8 @@ pub fn of_lines(source: [Line]) -> List<Word> {
       words.push(Word { text: word, pause })
     }
 
+    prove joined(paragraphs[..at + 1]) == joined(paragraphs[..at]) + paragraph
+    prove words.size == joined(paragraphs[..at + 1]).size - 1
     pause = pause_after(paragraph, paragraphs.get(at + 1), follows_break)
     words.push(Word { text: paragraph[paragraph.size - 1], pause, ends_paragraph: true })
   }
@@ -128,11 +152,23 @@ fn is_heading(paragraph: [Text]) -> Bool {
 
 // Returns the paragraphs, and for each word of the book, whether it's tied to the next. An old
 // page's edge doesn't end a paragraph between words that are tied.
-fn paragraphs_of(source: [Line]) -> (List<Paragraph>, List<Bool>) {
-  blocks = blocks_of(source)
+fn paragraphs_of(take blocks: List<Block>) -> (List<Paragraph>, List<Bool>) {
+  claim joined(result.0) == words_of(old blocks)
+  claim result.1 == ties_in(old blocks)
+  claim every count in 1..=result.0.size {
+    result.1.get(joined(result.0[..count]).size - 1) != true
+  }
+
   is_tied = ties_in(blocks)
   var paragraphs = List<Paragraph>(), count = 0
-  for block in take blocks {
+  for at, block in take blocks {
+    invariant joined(paragraphs) == words_of((old blocks)[..at])
+      and count == joined(paragraphs).size
+    invariant every done in 1..paragraphs.size {
+      is_tied.get(joined(paragraphs[..done]).size - 1) != true
+    }
+
+    spec earlier = paragraphs
     carries_on = count > 0 and is_tied[count - 1]
     count += block.words.size
     if carries_on {
@@ -140,6 +176,9 @@ fn paragraphs_of(source: [Line]) -> (List<Paragraph>, List<Bool>) {
     } else {
       paragraphs.push(block.words)
     }
+
+    prove every done in 1..paragraphs.size { paragraphs[..done] == earlier[..done] }
+    prove joined(paragraphs) == joined(earlier) + (old blocks)[at].words
   }
 
   (paragraphs, is_tied)
@@ -147,8 +186,13 @@ fn paragraphs_of(source: [Line]) -> (List<Paragraph>, List<Bool>) {
 
 // Blocks that only a page's edge divides may be one paragraph, so they're read together.
 fn ties_in(blocks: [Block]) -> List<Bool> {
+  claim result.size == words_of(blocks).size and result.last() != true
+
   var is_tied = List<Bool>(), together = List<Text>()
   for at, block in blocks {
+    invariant is_tied.size + together.size == words_of(blocks[..at]).size
+    invariant at < blocks.size or together.is_empty()
+
     together.extend(block.words)
     may_carry_on = blocks.get(at + 1) is some(next)
       and block.ends_page
@@ -165,6 +209,8 @@ fn ties_in(blocks: [Block]) -> List<Bool> {
 
 // What looks like a paragraph, going by the lines at each end of it.
 data Block { words: Paragraph, ends_page: Bool }
+
+spec fn words_of(blocks: [Block]) -> [Text] { blocks.flat_map(block => block.words) }
 
 // A line longer than this wasn't wrapped by a typist, so it's a paragraph by itself.
 const longest_wrapped_line = 150

@@ -5,6 +5,8 @@ import ./sentences
 // Says of each word whether it's tied to the next, so that no sentence ends between them. That's so
 // inside a quotation that its sentence goes on from, inside brackets, and after an opening cry.
 pub fn find(words: [Text]) -> List<Bool> {
+  claim result.size == words.size and result.last() != true
+
   var is_tied = List.filled(words.size, false)
 
   // These are the words where the open ones began. A mark after a digit may only mean inches, so

@@ -1,7 +1,6 @@
 // The reader's place in a book. It counts words, so it knows nothing of type sizes or pages.
 import json { Json }
 import ./book { Word, can_stop_at }
-import ./editions { Alignment }
 import ./preferences { Preferences }
 import ./sitting
 
@@ -32,9 +31,9 @@ pub fn Bookmark.is_within(self, size: Size) -> Bool {
   @place <= size and @history.all(move => move.from <= size)
 }
 
-pub fn Bookmark.carried(self, alignment: Alignment) -> Bookmark {
-  history = @history.map(move => Move { ..move, from: alignment.carry(move.from) })
-  Bookmark { place: alignment.carry(@place), history }
+pub fn Bookmark.carried(self, carry: fn(Size) -> Size) -> Bookmark {
+  history = @history.map(move => Move { ..move, from: carry(move.from) })
+  Bookmark { place: carry(@place), history }
 }
 
 // Moves to the start of the sentence that has the word `at`.

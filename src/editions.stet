@@ -11,12 +11,7 @@ fn Run.end(self) -> Int { @before + @size }
 // Returns where an old position is in the new version, or the nearer end if it's outside this run.
 fn Run.carry(self, place: Int) -> Int { @after + (place - @before).clamp(0, @size) }
 
-pub type Alignment {
-  runs: List<Run>,
-  new_words: [Word],
-  pub readonly shared_words: Int,
-  shortest_trusted: Size = shortest_run,
-}
+pub type Alignment { runs: List<Run>, new_words: [Word], pub readonly shared_words: Int }
 
 // Fewer words than this can match by chance.
 const shortest_run = 4
@@ -38,21 +33,6 @@ pub fn align(old_words: [Text], new_words: [Word]) -> Alignment {
   }
 
   Alignment { runs: widened, new_words, shared_words: runs.sum(run => run.size) }
-}
-
-// Aligns versions that only differ by words that were put in, or returns none if they differ in
-// some other way. Each old word gets its earliest match, so a place is never carried too far.
-pub fn align_restored(old_words: [Text], new_words: [Word]) -> Alignment? {
-  var runs = List<Run>(), matched = 0
-  for at, word in new_words {
-    if matched < old_words.size and old_words[matched] == word.text {
-      add_match(edit runs, matched, at)
-      matched += 1
-    }
-  }
-
-  if matched < old_words.size { return none }
-  Alignment { runs, new_words, shared_words: matched, shortest_trusted: 1 }
 }
 
 fn matching_runs(before: [Text], after: [Text]) -> List<Run> {
@@ -165,8 +145,7 @@ pub fn Alignment.carry(self, place: Size) -> Size {
 
 // If the words just before the place were rewritten, their sentence counts as unread.
 fn Alignment.after_last_read(self, place: Size) -> Size {
-  behind =
-    @runs.filter(run => run.before <= max(place - @shortest_trusted, 0) and run.before < place)
+  behind = @runs.filter(run => run.before <= max(place - shortest_run, 0) and run.before < place)
   nearest = behind.min_by(run => (max(place - run.end(), 0), run.carry(place))) else return 0
   carried = nearest.carry(place)
   if nearest.end() >= place { carried } else { book.sentence_start(@new_words, carried) }

@@ -3,6 +3,7 @@ import json { Json }
 import ./book { Word }
 import ./bookmark { Bookmark }
 import ./editions
+import ./restored
 
 // `words` are the ones that the bookmark counts. They're kept, to compare with the file as it is
 // now.
@@ -26,8 +27,8 @@ pub fn Entry.bookmark_in(self, now: [Word]) -> Bookmark? {
   claim if now.map(word => word.text) == @words { result == @bookmark }
 
   if texts_of(now) == @words { return @bookmark }
-  if not @has_references and editions.align_restored(@words, now) is some(restored) {
-    return @bookmark.carried(restored)
+  if not @has_references and restored.places(@words, now) is some(places) {
+    return @bookmark.carried(place => places[place])
   }
 
   alignment = editions.align(@words, now)
@@ -35,7 +36,7 @@ pub fn Entry.bookmark_in(self, now: [Word]) -> Bookmark? {
   // Different books can share a licence or a preface, so most of the shorter one has to match.
   is_same_book = alignment.shared_words * 2 >= min(@words.size, now.size)
   if is_same_book and alignment.has_surroundings(@bookmark.place) {
-    return @bookmark.carried(alignment)
+    return @bookmark.carried(place => alignment.carry(place))
   }
 
   if @bookmark.place == 0 { Bookmark() } else { none }

@@ -26,6 +26,13 @@ pub fn Entry.bookmark_in(self, now: [Word]) -> Bookmark? {
   // If the words haven't changed, nor has the place, or any move that can be undone.
   claim if now.map(word => word.text) == @words { result == @bookmark }
 
+  // If an older shelf only lacks words that the book now has, its place stays at its word.
+  claim if not @has_references
+      and restored.has_in_order(now, @words)
+      and now.map(word => word.text) != @words {
+    result is some(found) and restored.is_same_place(@words, @bookmark.place, now, found.place)
+  }
+
   if texts_of(now) == @words { return @bookmark }
   if not @has_references and restored.places(@words, now) is some(places) {
     return @bookmark.carried(place => places[place])

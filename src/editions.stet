@@ -135,6 +135,8 @@ pub fn Alignment.carry(self, place: Size) -> Size {
     }
   }
 
+  claim if place == 0 { result == 0 }
+
   var earliest = @after_last_read(place)
   for run in @runs {
     if run.end() > place { earliest = min(earliest, run.carry(place)) }

@@ -33,6 +33,13 @@ pub fn Entry.bookmark_in(self, now: [Word]) -> Bookmark? {
     result is some(found) and restored.is_same_place(@words, @bookmark.place, now, found.place)
   }
 
+  // After any other change, the place is the one that leaves no matched word unread.
+  claim if result is some(found)
+      and now.map(word => word.text) != @words
+      and (@has_references or not restored.has_in_order(now, @words)) {
+    found.place == editions.align(@words, now).carry(@bookmark.place)
+  }
+
   if texts_of(now) == @words { return @bookmark }
   if not @has_references and restored.places(@words, now) is some(places) {
     return @bookmark.carried(place => places[place])

@@ -369,6 +369,13 @@ test "a place that can't be found is reported, and kept until the file is put ri
   })
 }
 
+test "a book that hasn't been begun can be replaced by another" with scenarios {
+  with_book(() => {
+    write_file("book.txt", "Once upon a time.")
+    expect read_next() == "Once upon a time."
+  })
+}
+
 test "a book can be begun again" with scenarios {
   with_book(() => {
     _ = read_next()

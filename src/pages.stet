@@ -131,16 +131,36 @@ pub fn rows_used(pages: [Page], style: Style) -> Int {
   (pages.size - 1) * style.rows_per_page() + last.rows.size
 }
 
+spec fn row_text(row: [Char]) -> [u8] { row.flat_map(c => "{c}".bytes) + "\n" }
+
+spec fn page_text(page: Page) -> [u8] {
+  (page.rows + [[], page.footer]).flat_map(row => row_text(row))
+}
+
 // A form feed separates the pages.
 pub fn as_text(pages: [Page]) -> Text {
+  claim result == pages.map(page => page_text(page)).join("\u{c}")
+
   var text = ""
   for at, page in pages {
+    invariant text == pages[..at].map(each => page_text(each)).join("\u{c}")
+
     if at > 0 { text.add("\u{c}") }
-    for row in page.rows + [[], page.footer] {
-      for c in row { text.push_char(c) }
-      text.add("\n")
-    }
+    add_page(edit text, page)
   }
 
   text
+}
+
+fn add_page(edit text: Text, page: Page) {
+  claim text == (old text).bytes + page_text(page)
+
+  for row in page.rows + [[], page.footer] { add_row(edit text, row) }
+}
+
+fn add_row(edit text: Text, row: [Char]) {
+  claim text == (old text).bytes + row_text(row)
+
+  for c in row { text.push_char(c) }
+  text.add("\n")
 }

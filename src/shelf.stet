@@ -60,4 +60,9 @@ pub fn load() -> Shelf {
   }
 }
 
-pub fn save(shelf: Shelf) { io.save("{folder()}/shelf.json", json.encode(shelf)) }
+pub fn save(shelf: Shelf) {
+  claim if succeeds { io.save returned _ }
+  claim before io.save(_, contents, _) { contents == json.encode(shelf).bytes }
+
+  io.save("{folder()}/shelf.json", json.encode(shelf))
+}

@@ -163,6 +163,25 @@ test "a reference or a list stays, even at the edge of every page" {
   expect removed_from(joined(4, n => page.replace("#", "{n}"))).is_empty()
 }
 
+// The claim on `remove` takes `refers_to_page` at its word, so this says what a reference is.
+test "a reference stays whatever its case, its italics or its kind of space" {
+  word = each("See", "SEE", "Answers on", "Turn TO", "The Plan (at", "[Continued from")
+  form = each(
+    "WORD page #",
+    "WORD PAGE #-99",
+    "_WORD_ page #",
+    "WORD _page_ #",
+    "WORD *page #*",
+    "WORD page\t#",
+    "WORD page\u{202f}#",
+    "WORD\u{2009}page #",
+    "WORD\u{a0}page\u{a0}#",
+  )
+
+  line = form.replace("WORD", word)
+  expect removed_from(joined(4, n => filler + line.replace("#", "{n}") + "\n\u{c}")).is_empty()
+}
+
 test "a list takes three entries, with nothing else between them" {
   expect removed_from(joined(3, n => "Emma, page {n}\n\n")).is_empty()
   expect removed_from(joined(2, n => "Emma, page {n}\n\n")).size == 2

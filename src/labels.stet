@@ -80,10 +80,19 @@ fn last_token(text: Str) -> Str {
   unicode.split_suffix_where(text, sentences.is_letter_or_digit).1
 }
 
+// Drops the marks for italics, and makes thin and unbreakable spaces into ordinary ones.
+fn plainly_typed(text: Str) -> Text {
+  words = unicode.split_where(text, c => c.is_space() and c != '\t')
+  words.map(word => unicode.trim_where(word, c => c is '_' | '*')).join(" ")
+}
+
 // Says whether the line sends the reader to a page, as "See the map on page 40" does.
 pub fn refers_to_page(line: Str) -> Bool {
-  text = line.lower_ascii().replace("\u{a0}", " ")
-  parts = text.split_text(" page ").list()
+  text = line.lower_ascii()
+  if not text.contains("page") { return false }
+
+  // A tab before "page" sets off a header's number, so only one after it counts as a space.
+  parts = plainly_typed(text).replace("page\t", "page ").split_text(" page ").list()
   any i in 1..parts.size {
     last_token(parts[i - 1]) is "see" | "on" | "to" | "at" | "from"
       and tokens_of(parts[i]).first() is some(number)

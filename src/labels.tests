@@ -41,8 +41,11 @@ test "a running title isn't speech, a caption or the middle of a sentence" {
 test refers_to_page {
   "Answers on page\u{a0}212"     => true
   "The title page is on page 3"  => true
+  "The Fleet*See page 3"         => true
   "Notes on Page Design      12" => false
   "Notes on Pageants      12"    => false
+  "Notes on Pages      12"       => false
+  "Much To See\tPage 12"         => false
 }
 
 test "any line can be read" (line: Text) {

@@ -81,7 +81,6 @@ pub fn of_lines(source: [Line]) -> List<Word> {
   var words = List<Word>()
   for at, paragraph in paragraphs {
     invariant words.map(word => word.text) == joined(paragraphs[..at])
-    invariant keeps_ties(words, is_tied)
 
     follows_break = words.last()?.pause != :midsentence
     var open_brackets = 0
@@ -99,7 +98,6 @@ pub fn of_lines(source: [Line]) -> List<Word> {
     }
 
     prove joined(paragraphs[..at + 1]) == joined(paragraphs[..at]) + paragraph
-    prove words.size == joined(paragraphs[..at + 1]).size - 1
     pause = pause_after(paragraph, paragraphs.get(at + 1), follows_break)
     words.push(Word { text: paragraph[paragraph.size - 1], pause, ends_paragraph: true })
   }
@@ -191,7 +189,6 @@ fn ties_in(blocks: [Block]) -> List<Bool> {
   var is_tied = List<Bool>(), together = List<Text>()
   for at, block in blocks {
     invariant is_tied.size + together.size == words_of(blocks[..at]).size
-    invariant at < blocks.size or together.is_empty()
 
     together.extend(block.words)
     may_carry_on = blocks.get(at + 1) is some(next)

@@ -23,7 +23,6 @@ pub fn remove(source: [Line]) -> (List<Line>, List<Line>) {
 
   found = header_numbers(source, references_in(source))
   removed = source.filter(line => found.has(line.number))
-  prove every line in source { removed.has(line) == found.has(line.number) }
   (without(source, found), removed)
 }
 
@@ -170,11 +169,7 @@ fn find(source: [Line], spared: Set<Int>) -> Set<Int> {
   }
 
   var found = page_numbers(numbered)
-  for title, repeats in titles {
-    invariant every number in found { not spared.has(number) }
-
-    found.extend(running_title(title, repeats))
-  }
+  for title, repeats in titles { found.extend(running_title(title, repeats)) }
 
   found
 }

@@ -11,24 +11,11 @@ pub spec fn of_row(row: [Char]) -> [Int] { row.map(c => Int(u32(c))).filter(code
 
 pub spec fn of_rows(rows: [List<Char>]) -> [Int] { rows.flat_map(row => of_row(row)) }
 
-pub proof fn rows_join(first: [Char], second: [Char]) {
-  claim of_row(first + second) == of_row(first) + of_row(second)
-}
-
-pub proof fn texts_join(first: [u8], second: [u8]) {
-  require is_utf8(first)
-  claim of_text(first + second) == of_text(first) + of_text(second)
-
-  utf8_chars_join(first, second)
-}
-
 pub proof fn spaces_add_none(texts: [Text]) {
   claim is_utf8(texts.join(" ")) and of_text(texts.join(" ")) == of_texts(texts)
 
   if texts.size > 1 {
     earlier = texts[..texts.size - 1]
     spaces_add_none(earlier)
-    texts_join(earlier.join(" "), " ")
-    texts_join(earlier.join(" ") + " ", texts[texts.size - 1])
   }
 }

@@ -143,8 +143,6 @@ pub fn as_text(pages: [Page]) -> Text {
 
   var text = ""
   for at, page in pages {
-    invariant text == pages[..at].map(each => page_text(each)).join("\u{c}")
-
     if at > 0 { text.add("\u{c}") }
     add_page(edit text, page)
   }

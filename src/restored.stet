@@ -36,15 +36,11 @@ pub fn places(old_words: [Text], new_words: [Word]) -> List<Size>? {
 
   var found: List<Size> = [0]
   for at, word in new_words {
-    invariant 0 < found.size <= old_words.size + 1
     invariant every was in found.size..=old_words.size {
       not has_in_order(new_words[..at], old_words[..was])
     }
 
     invariant has_in_order(new_words[..at], old_words[..found.size - 1])
-    invariant every was, now in found {
-      now <= at and is_just_after(old_words, was, new_words, now)
-    }
 
     invariant every was, now in found {
       has_in_order(new_words[now..at], old_words[was..found.size - 1])

@@ -41,9 +41,7 @@ pub fn wrap(paragraph: [Char], measure: Measure) -> List<Line> {
     invariant lines.flat_map(line => ink.of_row(line.text)) == ink.of_row(paragraph[..done])
 
     line = first_line(paragraph[done..], measure)
-    prove paragraph[..done + source_of(line).size] == paragraph[..done] + source_of(line)
     prove ink.of_row(source_of(line)) == ink.of_row(line.text)
-    proof ink.rows_join(paragraph[..done], source_of(line))
     done += line.text.size + if line.ending == :space { 1 } else { 0 }
     lines.push(line)
   }

@@ -20,13 +20,23 @@ fn lost_place() -> error.Error {
 }
 
 pub fn open(file: Path, keeps_headers: Bool, restarts: Bool) {
-  // Opening a book moves no place unless it restarts, and then only the place in that file.
+  // Opening a book forgets no place unless it restarts, and then only the place in that file.
   claim before shelf.save(now) {
     last shelf.load returned was
       and last io.real_path returned path
       and now.preferences == was.preferences
       and every known in was.books {
         restarts and known.path == path or any kept in now.books { kept.has_place_of(known) }
+      }
+  }
+
+  // A file that was open before carries on from its own place.
+  claim before shelf.save(now) {
+    last shelf.load returned was
+      and last io.real_path returned path
+      and now.current().path == path
+      and if not restarts and was.books.find_where(known => known.path == path) is some(at) {
+        now.current().has_place_of(was.books[at])
       }
   }
 

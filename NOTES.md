@@ -5,6 +5,9 @@
   contents has words and then a page number too. It's taken for part of the list, and stays.
 - **What if an older shelf left out a page reference exactly at the place?** It's given first, and then
   the word that was next, since rule 1 says that no word is skipped.
+- **What if a restored line has the last words that were read?** If an older shelf's place is just after
+  the heading `Lesson 1`, and restored contents before it have `Lesson 1` too, the shelf doesn't say
+  which was read. The earlier is taken, so a little may come twice, but nothing is skipped.
 
 ## Rules that must always hold
 1. I get every word of my book once and in order, apart from marked recaps and old page headers.

@@ -57,25 +57,59 @@ Telling headers from the book's own lines is a guess. To check it, type `reading
 every line that's left out. If one belongs to the book, type `reading open book.txt --keep-headers`.
 
 ## What's proved
-- Each new portion begins at your place and has at least one word, and your place moves to its end.
-  There's another portion for as long as any word is unread.
-- A portion ends at the end of the book, or at a break that was found after a sentence or a heading.
-  Finding those breaks is only tested.
-- No line that's laid out has more characters than the chosen width, or is wider than the space
+Each proof is about one command, given the files that it read. None says that a command succeeds.
+
+**Your pages**
+- Each new portion begins at your place and has at least one word. There's another portion for as
+  long as any word is unread.
+- Its pages have the recap, then each of its words once and in order, and nothing else but page
+  numbers and `[End of the book]`. This proof ignores spaces and hyphens, since breaking lines changes
+  them. That the spaces between words and the book's own hyphens reach the page is only tested.
+- Except at the start of the book, there's a recap. It's marked, and has up to 30 of the words just
+  before the portion.
+- `--text` prints just those pages. The PDF is made from such pages too, but respelling letters for
+  its font and writing its format are only tested.
+- No line on those pages has more characters than the chosen width, or is wider than the space
   between the margins, going by the program's table of letter widths.
-- Breaking a paragraph into lines loses and reorders no text, and nor does dividing lines into pages.
-  Passing the text from each step to the next is only tested.
+- A portion ends at the end of the book, or at a break that was found after a sentence or a heading.
+  There's never a break between words that were found to be tied together, by a quotation, brackets
+  or an opening cry. Finding the stops and the ties is only tested.
+
+**Your place**
+- When a portion is prepared, your place is only saved after its pages have been written. The place
+  that's saved is the end of that portion.
+- `again` begins where the last portion did. It leaves your place alone, unless that's inside a sentence.
+- `undo` saves your place as it was before the latest portion, `back` or `skip`, and so on back
+  through the earlier ones. Carrying those earlier places into a changed file is only tested.
+- Unless your place was lost, `back` only moves it backward, and `skip` only forward.
+- Those commands leave your other books and your settings alone.
 - Changing the type size, the width, the paper or the length saves every book's place as it was.
-- When a portion is prepared, your place is only saved after its pages have been written.
+  Nor do `status` and `headers` move a place.
+- `open` forgets no place, and a file that was open before has its own place again, unless you
+  `--restart` that file.
 - If the book's words haven't changed, your place is found where it was. If they have, no unread word
   that was matched in the new file is left behind you. Matching them is only tested.
+- A place from before page references were kept is always found, if the book has only gained words.
+  It's the earliest place that has all the words you read behind it, and it has all the unread ones
+  ahead. So if a restored line happens to have the last words that you read, you may get some text twice.
+
+**Page headers**
+- Every line of text is either kept in the book or left out. The kept ones are unchanged, and come
+  once and in order. `reading headers` lists just the others, once and in order, and
+  `--keep-headers` leaves none out.
+- A line that's recognized as a page reference is never left out. Nor are three or more in a row that
+  are recognized as entries of a list, which carries on over a form feed only between rows of dots.
+  Recognizing a reference or an entry is only tested.
 
 ## What's only tested
-- Reading the file into words, and telling page headers from the book's own lines.
-- Gathering a portion's words into paragraphs, its recap, and fitting it to the chosen length.
-- Where sentences end, including those with speech in them.
-- That a place from before page references were kept is still at its word.
-- Finding a phrase, and `undo`.
+- Reading the file into lines and words, which includes rejoining a word that was split across lines.
+- Telling page headers from the book's other lines.
+- Where paragraphs and sentences end, including those with speech in them.
+- Fitting a portion to the chosen length.
+- Finding a phrase, and recognizing a book in a new file.
 - Writing the PDF. A test reads a book of over 560,000 words back out of the PDFs, word for word,
   while the settings and the file change. It checks their structure too, but no test draws them.
+- That each command works, and that the next one reads back what it saved.
 - That crashes, a failing disk and two commands at once don't damage the saved place.
+
+That a saved place is within its book is checked each time the shelf is read.

@@ -105,6 +105,7 @@ pub fn prepare(which: Which, medium: Medium) {
       and now.books.last() is some(current)
       and current.bookmark.portion_start() is some(start)
       and is_past_portion(current.bookmark, mark, which, start)
+      and (if which == :again and book.can_stop_at(words, mark.place) { current.bookmark == mark })
       and start < current.bookmark.place <= spelled.size
       and book.can_stop_at(words, current.bookmark.place)
       and spelled == medium.spell(words)

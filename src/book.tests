@@ -223,3 +223,8 @@ test "a bracket that's never closed doesn't hold the next page" {
   expect marked("He left (for good.\n\u{c}It rained. We stayed.")
     == "He left (for good. <p> It rained. <s> We stayed. <c>"
 }
+
+test "a title after a dash doesn't end its sentence" {
+  expect marked("It was my old friend--Mr. Jones of Bath.")
+    == "It was my old friend--Mr. Jones of Bath. <c>"
+}

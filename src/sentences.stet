@@ -17,10 +17,11 @@ const titles: List<Text> = [
 
 // Capitalized words of up to four letters, and words with no vowel, are doubted without a list.
 const abbreviations: List<Text> = [
-  "al", "approx", "art", "assoc", "ca", "chap", "comdr", "corp", "dept", "ed", "eg", "esp", "esq",
-  "est", "etc", "exper", "fig", "figs", "govt", "ibid", "ie", "illus", "inc", "incl", "inst", "min",
-  "monsig", "no", "nos", "obs", "op", "oz", "para", "prop", "qu", "sec", "sect", "seq", "sergt",
-  "supt", "ult", "univ", "viz", "vol", "vols",
+  "al", "alexr", "approx", "art", "assoc", "ca", "calif", "chap", "comdr", "commr", "corp", "corpl",
+  "dept", "ed", "eg", "esp", "esq", "est", "etc", "exper", "fig", "figs", "fredk", "govt", "ibid",
+  "ie", "illus", "inc", "incl", "inst", "min", "mlles", "monsig", "no", "nos", "obs", "op", "oz",
+  "para", "profs", "prop", "qu", "richd", "sec", "sect", "seq", "sergt", "serjt", "supt", "ult",
+  "univ", "viz", "vol", "vols",
 ]
 
 pub fn is_letter_or_digit(c: Char) -> Bool { unicode.is_letter(c) or unicode.is_digit(c) }
@@ -66,12 +67,20 @@ fn may_be_abbreviation(stem: Str) -> Bool {
   is_short or has_no_vowel or stem.has('.') or abbreviations.has(lower)
 }
 
+// Returns "Mr" for "friend--Mr.", since a dash or another mark may join words without a space.
+fn last_part(word: Str) -> Str {
+  (_, part) =
+    unicode.split_suffix_where(bare(word), c => is_letter_or_digit(c) or c is '.' | '\'' | '’')
+  bare(part)
+}
+
 fn stop_of(word: Str) -> Stop {
   (body, closers) = unicode.split_suffix_where(word, is_closer)
   mark = body.chars.last() else return :absent
   match mark {
-    '.' if titles.has(unicode.lower(bare(body))) => :absent
+    '.' if titles.has(unicode.lower(last_part(body))) => :absent
     '.' if body.ends_with("..") or may_be_abbreviation(bare(body)) => :doubtful
+    '.' if may_be_abbreviation(last_part(body)) => :doubtful
     '.' | '。' => :full
     '!' | '?' | '！' | '？' => if closers.is_empty() { :emphatic } else { :doubtful }
     '…' => :doubtful

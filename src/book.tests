@@ -228,3 +228,8 @@ test "a title after a dash doesn't end its sentence" {
   expect marked("It was my old friend--Mr. Jones of Bath.")
     == "It was my old friend--Mr. Jones of Bath. <c>"
 }
+
+test "an opening cry stays with its sentence after a footnote's mark" {
+  expect marked("It rained.[1] Alas! I could not hear.")
+    == "It rained.[1] Alas! I could not hear. <c>"
+}

@@ -233,3 +233,9 @@ test "an opening cry stays with its sentence after a footnote's mark" {
   expect marked("It rained.[1] Alas! I could not hear.")
     == "It rained.[1] Alas! I could not hear. <c>"
 }
+
+test "an opening cry is found whatever follows the stop before it" {
+  stop = each("rained.", "rained?", "Tom.", "\"rained!\"", "(rained.)")
+  trailing = each("", "[1]", "[A]", " [12]", "(3)", "\{4}", "5", "²", "*", "†", "--", " —")
+  expect marked("It {stop}{trailing} Alas! I fell.").contains("Alas! I fell.")
+}

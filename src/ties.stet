@@ -47,10 +47,19 @@ pub fn find(words: [Text]) -> List<Bool> {
 
 // Says whether the word `at` may be the first of a sentence, which includes a spoken one.
 fn is_first(words: [Text], at: Size, quotation_start: Int?) -> Bool {
-  previous =
-    words[..at].find_last_where(word => has_text(word) or sentences.has_stop(word)) else return true
+  previous = words[..at].find_last_where(
+    word => has_text(word) and not is_note_mark(word) or holds_stop(word)
+  ) else return true
   quotation_start is some(start) and start > previous
-    or sentences.has_stop(words[previous]) and not sentences.starts_in_lower_case(words[at])
+    or holds_stop(words[previous]) and not sentences.starts_in_lower_case(words[at])
+}
+
+fn is_note_mark(word: Str) -> Bool { word.starts_with("[") and word.ends_with("]") }
+
+// A dash or a footnote's mark may come after the stop, as in "rained.[1]".
+fn holds_stop(word: Str) -> Bool {
+  (body, _) = unicode.split_suffix_where(word, c => c is not '.' | '!' | '?')
+  sentences.has_stop(word) or sentences.has_stop(body)
 }
 
 fn has_text(word: Str) -> Bool { word.chars.any(sentences.is_letter_or_digit) }

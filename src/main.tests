@@ -510,3 +510,17 @@ test "two commands at once act as if one ran after the other" with scenarios {
     check_concurrent(first.arguments, second.arguments)
   })
 }
+
+test "a running title that's left in doesn't divide a spoken sentence" with scenarios {
+  with_book(() => {
+    page = "\u{c}THE LONG WALK\n\nThey rowed all night.\n"
+    write_file(
+      "storm.txt",
+      storm.replace("boat! ", "boat!\n\u{c}THE LONG WALK\n\n") + page.repeat(3),
+    )
+    _ = say("open storm.txt")
+    _ = say("width 20")
+    _ = say("pages 1")
+    expect read_next().ends_with("Then the captain saw the rocks.")
+  })
+}

@@ -239,3 +239,36 @@ test "an opening cry is found whatever follows the stop before it" {
   trailing = each("", "[1]", "[A]", " [12]", "(3)", "\{4}", "5", "²", "*", "†", "--", " —")
   expect marked("It {stop}{trailing} Alas! I fell.").contains("Alas! I fell.")
 }
+
+table Interruption | text: Str {
+  title            | "\n\u{c}THE LONG WALK\n\n"
+  touching         | "\n\u{c}The Long Walk\n"
+  no_feed          | "\n\nTHE LONG WALK\n\n"
+  with_stop        | "\n\u{c}The Life of Johnson.\n\n"
+  footer           | "\n\nPage 3\n\u{c}"
+  both             | "\n\n- 3 -\n\u{c}CHAPTER IV      57\n\n"
+  caption          | "\n\n[Illustration: The boat.]\n\n"
+}
+
+test "a header or a caption makes no break, wherever it falls in a sentence" (
+  sentence: Sentence,
+  interruption: Interruption,
+  marks: Marks,
+) {
+  story = "It rained.| {sentence.text()}| We met J. Smith there.|"
+  parts =
+    story.replace("<", marks.opening).replace(">", marks.closing).words().map(part => copy part)
+  added = lines.words_in(interruption.text).size
+  for at in 1..parts.size {
+    text = parts[..at].join(" ") + interruption.text + parts[at..].join(" ")
+    for i, word in parse(text.replace("|", "")) {
+      last_of_story = if i < at { i } else { max(i - added, at - 1) }
+      expect word.pause == :midsentence or parts[last_of_story].ends_with("|")
+    }
+  }
+}
+
+test "a title between two sentences still begins a chapter" {
+  expect marked("It rained.\n\u{c}THE STORM\n\nWe left.")
+    == "It rained. <c> THE STORM <h> We left. <c>"
+}

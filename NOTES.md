@@ -26,6 +26,7 @@
 - A sentence goes on after a quotation if there's a comma just inside or outside the closing mark, or the paragraph's next word begins in lower case. A dash isn't a word.
 - A word that ends with `!` counts as a sentence's first if it begins a paragraph or a quotation, or has a capital and follows any stop. So `Oh! Oh! I am lost.` isn't divided.
 - An old page's edge between two sentences begins a paragraph. Inside a sentence's quotation or brackets, or after its opening cry, it doesn't.
+- A sentence may go on past a caption, or a line that looks like a page header. So there's only a break there if the words on each side plainly end one sentence and begin another. A chapter's title can look like a header, unless it begins like `Chapter 3`.
 - A recap is marked `[Recap]` and ends at `[New reading]`. It has up to 30 words, and is cut toward 8 to stay within a third of the sitting.
 - Paragraphs are refilled, so verse and tables lose their line breaks.
 - Width counts characters. A line also has to fit between the paper's margins.

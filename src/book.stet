@@ -1,5 +1,6 @@
 // A book as a list of words, each of which knows what kind of break follows it.
 import unicode
+import ./doubts
 import ./ink
 import ./lines { Line }
 import ./sentences
@@ -56,7 +57,7 @@ pub fn quote(words: [Word]) -> Text {
   texts.join(" ")
 }
 
-type Paragraph = List<Text> where it.size > 0
+pub type Paragraph = List<Text> where it.size > 0
 
 spec fn joined(paragraphs: [Paragraph]) -> [Text] { paragraphs.flat_map(paragraph => paragraph) }
 
@@ -77,7 +78,12 @@ pub fn of_lines(source: [Line]) -> List<Word> {
     if is_tied { not can_stop_at(result, at + 1) }
   }
 
-  (paragraphs, is_tied) = paragraphs_of(blocks_of(source))
+  // Nor is there a break where a sentence may go on past an interruption.
+  claim keeps_ties(result, doubts.find(blocks_of(source)))
+
+  blocks = blocks_of(source)
+  may_go_on = doubts.find(blocks)
+  (paragraphs, is_tied) = paragraphs_of(blocks)
   var words = List<Word>()
   for at, paragraph in paragraphs {
     invariant words.map(word => word.text) == joined(paragraphs[..at])
@@ -92,13 +98,19 @@ pub fn of_lines(source: [Line]) -> List<Word> {
       open_brackets = brackets_after(word, open_brackets)
       is_end = open_brackets == 0
         and not is_tied[words.size]
+        and not may_go_on[words.size]
         and sentences.ends_before(word, paragraph[i + 1])
       pause: Pause = if is_end and not is_heading(paragraph) { :sentence } else { :midsentence }
       words.push(Word { text: word, pause })
     }
 
     prove joined(paragraphs[..at + 1]) == joined(paragraphs[..at]) + paragraph
-    pause = pause_after(paragraph, paragraphs.get(at + 1), follows_break)
+    pause: Pause = if may_go_on[words.size] {
+      :midsentence
+    } else {
+      pause_after(paragraph, paragraphs.get(at + 1), follows_break)
+    }
+
     words.push(Word { text: paragraph[paragraph.size - 1], pause, ends_paragraph: true })
   }
 
@@ -136,16 +148,18 @@ pub fn is_section_word(word: Str) -> Bool { section_words.has(unicode.lower(sent
 pub fn is_speech(text: Str) -> Bool { ["\"", "'", "“", "‘"].any(mark => text.starts_with(mark)) }
 
 // A heading is a few words, either all in capitals or beginning like "Chapter 3" or "Part Two".
-fn is_heading(paragraph: [Text]) -> Bool {
+pub fn is_heading(paragraph: [Text]) -> Bool {
   [first, ..] = paragraph else return false
   last = paragraph[paragraph.size - 1]
   runs_on = [",", ";", ":", "-", "—"].any(mark => last.ends_with(mark))
   if paragraph.size > 12 or runs_on or is_speech(first) { return false }
 
-  names_section = is_section_word(first)
-    and paragraph.get(1) is some(number)
-    and not sentences.starts_in_lower_case(number)
-  names_section or not paragraph.any(word => sentences.has_lower_case(word))
+  paragraph.get(1) is some(second) and names_section(first, second)
+    or not paragraph.any(word => sentences.has_lower_case(word))
+}
+
+pub fn names_section(first: Str, second: Str) -> Bool {
+  is_section_word(first) and not sentences.starts_in_lower_case(second)
 }
 
 // Returns the paragraphs, and for each word of the book, whether it's tied to the next. An old
@@ -205,7 +219,11 @@ fn ties_in(blocks: [Block]) -> List<Bool> {
 }
 
 // What looks like a paragraph, going by the lines at each end of it.
-data Block { words: Paragraph, ends_page: Bool }
+pub data Block {
+  words: Paragraph,
+  may_interrupt: List<Bool>,  // For each word, whether its line may be a header or a caption.
+  ends_page: Bool,
+}
 
 spec fn words_of(blocks: [Block]) -> [Text] { blocks.flat_map(block => block.words) }
 
@@ -218,17 +236,25 @@ fn blocks_of(source: [Line]) -> List<Block> {
     for word in lines.words_in(line.text) { _ = vocabulary.add(vocabulary_key(word)) }
   }
 
-  var blocks = List<Block>(), current = List<Text>()
+  var blocks = List<Block>(), current = List<Text>(), may_interrupt = List<Bool>()
   for at, line in source {
     words = lines.words_in(line.text).map(word => copy word)
     if at > 0 and begins_paragraph(line, words, source[at - 1], current) {
-      blocks.push(Block { words: replace(edit current, []), ends_page: line.gap == :page })
+      blocks.push(Block {
+        words: replace(edit current, []),
+        may_interrupt: replace(edit may_interrupt, []),
+        ends_page: line.gap == :page,
+      })
     }
 
     add_line(edit current, words, vocabulary)
+    may_interrupt.grow_to(current.size, doubts.may_interrupt(source, at))
   }
 
-  if not current.is_empty() { blocks.push(Block { words: current, ends_page: true }) }
+  if not current.is_empty() {
+    blocks.push(Block { words: current, may_interrupt, ends_page: true })
+  }
+
   blocks
 }
 

@@ -1,0 +1,71 @@
+// Reads a book a second way, as if each line that looks like a page header or a caption weren't
+// there. Such a line may be a real title, so this changes no paragraph. It only rules out breaks.
+import ./book { Block }
+import ./labels
+import ./lines { Line }
+import ./sentences
+import ./ties
+
+// Says whether the line `at` could have been put in the middle of a sentence.
+pub fn may_interrupt(source: [Line], at: Size) -> Bool {
+  (line, next) = (source[at], source.get(at + 1))
+  is_at_edge = line.gap == :page or next?.gap == :page
+  stands_alone = line.gap != :adjacent and next?.gap != :adjacent
+  if not is_at_edge and not stands_alone { return false }
+
+  text = line.text.trim()
+  if text.starts_with("[") and text.ends_with("]") { return true }
+  if text.chars.any(c => c is '"' | '“' | '”') { return false }
+
+  is_title = labels.title(text) is some(title)
+    and labels.is_in_title_case(title)
+    and not (lines.words_in(title) is [first, second, ..] and book.names_section(first, second))
+    and not sentences.starts_in_lower_case(title.words().last() else "")
+    and (not labels.is_prose(title) or is_at_edge and title.ends_with("."))
+  is_title or labels.numbered(text) is not none
+}
+
+// Says of each word whether its sentence may go on after it.
+pub fn find(blocks: [Block]) -> List<Bool> {
+  var may_go_on = List<Bool>(), story = List<Text>(), positions = List<Size>()
+  for at, block in blocks {
+    for i, word in block.words {
+      if not block.may_interrupt[i] {
+        story.push(word)
+        positions.push(may_go_on.size)
+      }
+
+      may_go_on.push(false)
+    }
+
+    if blocks.get(at + 1) is some(next) and may_be_one_paragraph(block, next) { continue }
+    mark_unfinished(edit may_go_on, story, positions)
+    story.clear()
+    positions.clear()
+  }
+
+  may_go_on
+}
+
+fn may_be_one_paragraph(block: Block, next: Block) -> Bool {
+  (block.ends_page or block.may_interrupt.last() == true or next.may_interrupt.first() == true)
+    and not is_own_heading(block)
+    and not is_own_heading(next)
+}
+
+fn is_own_heading(block: Block) -> Bool {
+  book.is_heading(block.words) and not block.may_interrupt.has(true)
+}
+
+// A footer and a header have no more words than this. A table of contents may have.
+const longest_interruption = 30
+
+// `story` is one paragraph without its interruptions, and `positions` are its words' in the book.
+fn mark_unfinished(edit may_go_on: [Bool], story: [Text], positions: [Size]) {
+  is_tied = ties.find(story)
+  for i in 1..story.size {
+    (from, to) = (positions[i - 1], positions[i])
+    goes_on = is_tied[i - 1] or not sentences.ends_before(story[i - 1], story[i])
+    if goes_on and to - from - 1 <= longest_interruption { may_go_on[from..to].fill(true) }
+  }
+}

@@ -272,3 +272,8 @@ test "a title between two sentences still begins a chapter" {
   expect marked("It rained.\n\u{c}THE STORM\n\nWe left.")
     == "It rained. <c> THE STORM <h> We left. <c>"
 }
+
+test "the first line of a sentence at the foot of a page isn't a place to stop" {
+  expect marked("Part I of the treaty was signed in\n\u{c}London.")
+    == "Part I of the treaty was signed in / London. <c>"
+}

@@ -277,3 +277,18 @@ test "the first line of a sentence at the foot of a page isn't a place to stop" 
   expect marked("Part I of the treaty was signed in\n\u{c}London.")
     == "Part I of the treaty was signed in / London. <c>"
 }
+
+const like_headings: List<Text> = [
+  "Part I of the treaty was signed in London that day.",
+  "Letter B said, \"Stop the boat! Bring her round,\" and no more.",
+  "THE BRIDGE IS CLOSED was painted on the gate.",
+  "I went home.",
+]
+
+test "a sentence that begins like a heading is whole wherever a page ends in it" {
+  words = each(like_headings).words().map(word => copy word)
+  for at in 1..words.size {
+    parsed = parse(words[..at].join(" ") + "\n\u{c}" + words[at..].join(" "))
+    expect sentence_end(parsed, 0) == words.size
+  }
+}

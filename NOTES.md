@@ -20,7 +20,7 @@
 ## Other rules
 - A portion's length is in pages and includes its recap, so larger type gives fewer words. `tired` stops at half a page.
 - A portion prefers a chapter's end in its second half, and then a paragraph's end in its last quarter.
-- A portion only ends on a heading if its second half has no other break, as in a table of contents.
+- A portion only ends on a heading if its second half has no other break, as in a table of contents. One at the foot of an old page may be the start of a sentence, and stays with the text after it.
 - A stop that may belong to an initial, an abbreviation or quoted speech isn't taken for a sentence's end.
 - A sentence that's longer than a sitting is given whole, so text with no sentence punctuation can come in very long portions.
 - A sentence goes on after a quotation if there's a comma just inside or outside the closing mark, or the paragraph's next word begins in lower case. A dash isn't a word.

@@ -84,11 +84,10 @@ pub fn of_lines(source: [Line]) -> List<Word> {
   blocks = blocks_of(source)
   may_go_on = doubts.find(blocks)
   (paragraphs, is_tied) = paragraphs_of(blocks)
-  var words = List<Word>()
+  var words = List<Word>(), follows_break = true
   for at, paragraph in paragraphs {
     invariant words.map(word => word.text) == joined(paragraphs[..at])
 
-    follows_break = words.last()?.pause != :midsentence
     var open_brackets = 0
     for i in 0..paragraph.size - 1 {
       invariant words.map(each => each.text) == joined(paragraphs[..at]) + paragraph[..i]
@@ -105,12 +104,9 @@ pub fn of_lines(source: [Line]) -> List<Word> {
     }
 
     prove joined(paragraphs[..at + 1]) == joined(paragraphs[..at]) + paragraph
-    pause: Pause = if may_go_on[words.size] {
-      :midsentence
-    } else {
-      pause_after(paragraph, paragraphs.get(at + 1), follows_break)
-    }
-
+    apparent = pause_after(paragraph, paragraphs.get(at + 1), follows_break)
+    follows_break = apparent != :midsentence
+    pause: Pause = if may_go_on[words.size] { :midsentence } else { apparent }
     words.push(Word { text: paragraph[paragraph.size - 1], pause, ends_paragraph: true })
   }
 

@@ -38,7 +38,12 @@ pub fn find(blocks: [Block]) -> List<Bool> {
       may_go_on.push(false)
     }
 
-    if blocks.get(at + 1) is some(next) and may_be_one_paragraph(block, next) { continue }
+    if blocks.get(at + 1) is some(next) and may_be_one_paragraph(block, next) {
+      // What looks like a heading at the foot of a page may be the start of a sentence.
+      if block.ends_page and book.is_heading(block.words) { may_go_on[may_go_on.size - 1] = true }
+      continue
+    }
+
     mark_unfinished(edit may_go_on, story, positions)
     story.clear()
     positions.clear()
@@ -48,9 +53,10 @@ pub fn find(blocks: [Block]) -> List<Bool> {
 }
 
 fn may_be_one_paragraph(block: Block, next: Block) -> Bool {
-  (block.ends_page or block.may_interrupt.last() == true or next.may_interrupt.first() == true)
-    and not is_own_heading(block)
-    and not is_own_heading(next)
+  is_interrupted = block.may_interrupt.last() == true or next.may_interrupt.first() == true
+  may_run_on =
+    not is_own_heading(block) or sentences.starts_in_lower_case(block.words[block.words.size - 1])
+  (block.ends_page or is_interrupted and may_run_on) and not is_own_heading(next)
 }
 
 fn is_own_heading(block: Block) -> Bool {

@@ -292,3 +292,8 @@ test "a sentence that begins like a heading is whole wherever a page ends in it"
     expect sentence_end(parsed, 0) == words.size
   }
 }
+
+test "a double-spaced line that ends inside speech isn't a place to stop" {
+  expect marked("He cried, \"Stop the boat!\n\nBring her\n\nround,\" and\n\nran.")
+    == "He cried, \"Stop the boat! / Bring her round,\" and ran. <c>"
+}

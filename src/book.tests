@@ -297,3 +297,23 @@ test "a double-spaced line that ends inside speech isn't a place to stop" {
   expect marked("He cried, \"Stop the boat!\n\nBring her\n\nround,\" and\n\nran.")
     == "He cried, \"Stop the boat! / Bring her round,\" and ran. <c>"
 }
+
+test "double spacing doesn't change a story's breaks" (story: [Sentence; 3], marks: Marks) {
+  opening = "We rowed on " + "and on ".repeat(60) + "homeward.|"
+  expected =
+    "{opening} {story.map(sentence => sentence.text()).join("| ")}| We met J. Smith there.|"
+      .replace("<", marks.opening)
+      .replace(">", marks.closing)
+  parts = expected.words().map(part => part.replace("|", ""))
+  for line_size in 5..=12 {
+    text = parts.chunks(line_size).map(line => line.join(" ")).join("\n\n")
+    words = parse(text).map(word => word.text + if word.pause == :midsentence { "" } else { "|" })
+    expect words.join(" ") == expected
+  }
+}
+
+test "a wider gap or an indent still ends a paragraph in a double-spaced file" {
+  gap = each("\n\n\n\n", "\n\n  ")
+  expect marked("They went on\n\nand on, and\n\nso did I.{gap}We left.")
+    == "They went on and on, and so did I. <p> We left. <c>"
+}

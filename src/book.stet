@@ -219,6 +219,7 @@ pub data Block {
   words: Paragraph,
   may_interrupt: List<Bool>,  // For each word, whether its line may be a header or a caption.
   ends_page: Bool,
+  may_be_cut: Bool,  // Only a page's edge or the usual space between lines comes after it.
 }
 
 spec fn words_of(blocks: [Block]) -> [Text] { blocks.flat_map(block => block.words) }
@@ -232,6 +233,7 @@ fn blocks_of(source: [Line]) -> List<Block> {
     for word in lines.words_in(line.text) { _ = vocabulary.add(vocabulary_key(word)) }
   }
 
+  spacing = lines.spacing(source)
   var blocks = List<Block>(), current = List<Text>(), may_interrupt = List<Bool>()
   for at, line in source {
     words = lines.words_in(line.text).map(word => copy word)
@@ -240,6 +242,7 @@ fn blocks_of(source: [Line]) -> List<Block> {
         words: replace(edit current, []),
         may_interrupt: replace(edit may_interrupt, []),
         ends_page: line.gap == :page,
+        may_be_cut: line.gap == :page or follows_as_usual(line, source[at - 1], spacing),
       })
     }
 
@@ -248,7 +251,7 @@ fn blocks_of(source: [Line]) -> List<Block> {
   }
 
   if not current.is_empty() {
-    blocks.push(Block { words: current, may_interrupt, ends_page: true })
+    blocks.push(Block { words: current, may_interrupt, ends_page: true, may_be_cut: false })
   }
 
   blocks
@@ -272,6 +275,12 @@ fn begins_paragraph(line: Line, words: [Text], previous: Line, so_far: [Text]) -
   carries_on =
     sentences.starts_in_lower_case(words[0]) and not sentences.ends_paragraph_before(last, words[0])
   looks_new and (not carries_on or is_heading(so_far))
+}
+
+fn follows_as_usual(line: Line, previous: Line, spacing: Int) -> Bool {
+  line.gap == :blank
+    and line.number - previous.number == spacing
+    and indent_of(line.text) <= indent_of(previous.text)
 }
 
 fn indent_of(line: Str) -> Int { line.size - line.trim_start().size }

@@ -317,3 +317,8 @@ test "a wider gap or an indent still ends a paragraph in a double-spaced file" {
   expect marked("They went on\n\nand on, and\n\nso did I.{gap}We left.")
     == "They went on and on, and so did I. <p> We left. <c>"
 }
+
+test "a double-spaced line of short words isn't taken for a header" {
+  expect marked("We went\n\non and\n\nshouted.\n\nWhy? We met J. Smith\n\nthere.")
+    == "We went on and shouted. <p> Why? <s> We met J. Smith there. <c>"
+}

@@ -18,11 +18,19 @@ pub fn may_interrupt(source: [Line], at: Size) -> Bool {
   if text.chars.any(c => c is '"' | '“' | '”') { return false }
 
   is_title = labels.title(text) is some(title)
-    and labels.is_in_title_case(title)
+    and reads_as_title(title)
     and not (lines.words_in(title) is [first, second, ..] and book.names_section(first, second))
     and not sentences.starts_in_lower_case(title.words().last() else "")
     and (not labels.is_prose(title) or is_at_edge and title.ends_with("."))
-  is_title or labels.numbered(text) is not none
+  is_numbered = labels.numbered(text) is some(label)
+    and (label.says_page or label.is_spread or reads_as_title(text))
+  is_title or is_numbered
+}
+
+fn reads_as_title(line: Str) -> Bool {
+  words = lines.words_in(line)
+  labels.is_in_title_case(line)
+    and every i in 1..words.size { not sentences.ends_before(words[i - 1], words[i]) }
 }
 
 // Says of each word whether its sentence may go on after it.
@@ -39,8 +47,8 @@ pub fn find(blocks: [Block]) -> List<Bool> {
     }
 
     if blocks.get(at + 1) is some(next) and may_be_one_paragraph(block, next) {
-      // What looks like a heading at the foot of a page may be the start of a sentence.
-      if block.ends_page and book.is_heading(block.words) { may_go_on[may_go_on.size - 1] = true }
+      // What looks like a heading may be just the first line of a sentence.
+      if block.may_be_cut and book.is_heading(block.words) { may_go_on[may_go_on.size - 1] = true }
       continue
     }
 
@@ -56,7 +64,7 @@ fn may_be_one_paragraph(block: Block, next: Block) -> Bool {
   is_interrupted = block.may_interrupt.last() == true or next.may_interrupt.first() == true
   may_run_on =
     not is_own_heading(block) or sentences.starts_in_lower_case(block.words[block.words.size - 1])
-  (block.ends_page or is_interrupted and may_run_on) and not is_own_heading(next)
+  (block.may_be_cut or is_interrupted and may_run_on) and not is_own_heading(next)
 }
 
 fn is_own_heading(block: Block) -> Bool {

@@ -1,5 +1,6 @@
 // The lines of a text file, as they were laid out for its old pages.
 import unicode
+import ./sentences
 
 pub type Gap = adjacent | blank | page
 
@@ -23,6 +24,22 @@ pub fn split(text: Str) -> List<Line> {
   }
 
   found
+}
+
+// Returns how far apart a paragraph's lines are, which is 2 in a double-spaced file. A line that
+// begins in lower case shows it, if the one before has no stop.
+pub fn spacing(source: [Line]) -> Int {
+  var counts = Map<Int, Int>()
+  for at in 1..source.size {
+    (previous, line) = (source[at - 1], source[at])
+    if line.gap == :blank
+        and sentences.starts_in_lower_case(line.text)
+        and not sentences.has_stop(previous.text) {
+      counts.increment(line.number - previous.number)
+    }
+  }
+
+  counts.entry_list().first_where(entry => entry.value * 4 >= source.size)?.key else 1
 }
 
 // Control characters count as spaces, so that none reaches a terminal or a printer.

@@ -524,3 +524,10 @@ test "a running title that's left in doesn't divide a spoken sentence" with scen
     expect read_next().ends_with("Then the captain saw the rocks.")
   })
 }
+
+test "a bracket that's never closed doesn't make the rest of the book one portion" with scenarios {
+  with_book(() => {
+    write_file("book.txt", "He left (for good.\n" + numbered_book(1, 300).replace("\n\n", "\n"))
+    expect say("").starts_with("Ready to print: 4 pages")
+  })
+}

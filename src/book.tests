@@ -322,3 +322,13 @@ test "a double-spaced line of short words isn't taken for a header" {
   expect marked("We went\n\non and\n\nshouted.\n\nWhy? We met J. Smith\n\nthere.")
     == "We went on and shouted. <p> Why? <s> We met J. Smith there. <c>"
 }
+
+test "a bracket with no partner changes none of a story's breaks" (story: List<Sentence>) {
+  rest = story.map(sentence => " {sentence.text()}|").join("")
+  for stray in ["(", "[", ")", "]"] { expect_breaks_at_bars("He left {stray}for good.|{rest}") }
+}
+
+test "a bracket that's closed in the next paragraph holds its sentences together" {
+  expect marked("He left (it was late. She wrote:\n\nCome home) at once.")
+    == "He left (it was late. She wrote: / Come home) at once. <c>"
+}

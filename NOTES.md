@@ -28,6 +28,7 @@
 - An old page's edge between two sentences begins a paragraph. Inside a sentence's quotation or brackets, or after its opening cry, it doesn't.
 - A sentence may go on past a caption, or a line that looks like a page header. So there's only a break there if the words on each side plainly end one sentence and begin another. A chapter's title can look like a header, unless it begins like `Chapter 3`.
 - In a double-spaced file, a sentence may go on over the usual gap between lines. Only a wider gap or an indent is sure to begin a paragraph.
+- Inside brackets, only a paragraph's end is a break. A bracket that isn't closed by the end of the next paragraph is taken for a misprint, and ignored.
 - A recap is marked `[Recap]` and ends at `[New reading]`. It has up to 30 words, and is cut toward 8 to stay within a third of the sitting.
 - Paragraphs are refilled, so verse and tables lose their line breaks.
 - Width counts characters. A line also has to fit between the paper's margins.

@@ -88,14 +88,13 @@ pub fn of_lines(source: [Line]) -> List<Word> {
   for at, paragraph in paragraphs {
     invariant words.map(word => word.text) == joined(paragraphs[..at])
 
-    var open_brackets = 0
+    held_from = bracket_carried_over(paragraph, paragraphs.get(at + 1)) else paragraph.size
     for i in 0..paragraph.size - 1 {
       invariant words.map(each => each.text) == joined(paragraphs[..at]) + paragraph[..i]
       invariant keeps_ties(words, is_tied)
 
       word = paragraph[i]
-      open_brackets = brackets_after(word, open_brackets)
-      is_end = open_brackets == 0
+      is_end = i < held_from
         and not is_tied[words.size]
         and not may_go_on[words.size]
         and sentences.ends_before(word, paragraph[i + 1])
@@ -113,10 +112,19 @@ pub fn of_lines(source: [Line]) -> List<Word> {
   words
 }
 
-// Returns how many brackets are open after the word. One that closes nothing, as in "a)", is
-// ignored.
-fn brackets_after(word: Str, open_before: Int) -> Int {
-  max(open_before + word.count("(") + word.count("[") - word.count(")") - word.count("]"), 0)
+// Returns the first word with a bracket that only the next paragraph closes.
+fn bracket_carried_over(paragraph: Paragraph, following: read Paragraph?) -> Size? {
+  var opened_at = List<Size>(), first: Size? = none
+  for at, word in paragraph + (try following) {
+    for c in word.chars {
+      if c is '(' | '[' { opened_at.push(at) }
+      if c is ')' | ']' and opened_at.pop() is some(start) and start < paragraph.size <= at {
+        first = start
+      }
+    }
+  }
+
+  first
 }
 
 fn pause_after(paragraph: Paragraph, following: read Paragraph?, follows_break: Bool) -> Pause {

@@ -167,7 +167,7 @@ pub fn names_section(first: Str, second: Str) -> Bool {
 }
 
 // Returns the paragraphs, and for each word of the book, whether it's tied to the next. An old
-// page's edge doesn't end a paragraph between words that are tied.
+// page's edge or double spacing doesn't end a paragraph between words that are tied.
 fn paragraphs_of(take blocks: List<Block>) -> (List<Paragraph>, List<Bool>) {
   claim joined(result.0) == words_of(old blocks)
   claim result.1 == ties_in(old blocks)
@@ -200,7 +200,7 @@ fn paragraphs_of(take blocks: List<Block>) -> (List<Paragraph>, List<Bool>) {
   (paragraphs, is_tied)
 }
 
-// Blocks that only a page's edge divides may be one paragraph, so they're read together.
+// Blocks that may have been cut from one paragraph are read together.
 fn ties_in(blocks: [Block]) -> List<Bool> {
   claim result.size == words_of(blocks).size and result.last() != true
 
@@ -210,7 +210,7 @@ fn ties_in(blocks: [Block]) -> List<Bool> {
 
     together.extend(block.words)
     may_carry_on = blocks.get(at + 1) is some(next)
-      and block.ends_page
+      and block.may_be_cut
       and not is_heading(block.words)
       and not is_heading(next.words)
     if not may_carry_on {
@@ -226,8 +226,7 @@ fn ties_in(blocks: [Block]) -> List<Bool> {
 pub data Block {
   words: Paragraph,
   may_interrupt: List<Bool>,  // For each word, whether its line may be a header or a caption.
-  ends_page: Bool,
-  may_be_cut: Bool,  // Only a page's edge or the usual space between lines comes after it.
+  may_be_cut: Bool,           // Only a page's edge or the usual space between lines comes after it.
 }
 
 spec fn words_of(blocks: [Block]) -> [Text] { blocks.flat_map(block => block.words) }
@@ -249,7 +248,6 @@ fn blocks_of(source: [Line]) -> List<Block> {
       blocks.push(Block {
         words: replace(edit current, []),
         may_interrupt: replace(edit may_interrupt, []),
-        ends_page: line.gap == :page,
         may_be_cut: line.gap == :page or follows_as_usual(line, source[at - 1], spacing),
       })
     }
@@ -259,7 +257,7 @@ fn blocks_of(source: [Line]) -> List<Block> {
   }
 
   if not current.is_empty() {
-    blocks.push(Block { words: current, may_interrupt, ends_page: true, may_be_cut: false })
+    blocks.push(Block { words: current, may_interrupt, may_be_cut: false })
   }
 
   blocks

@@ -295,7 +295,7 @@ test "a sentence that begins like a heading is whole wherever a page ends in it"
 
 test "a double-spaced line that ends inside speech isn't a place to stop" {
   expect marked("He cried, \"Stop the boat!\n\nBring her\n\nround,\" and\n\nran.")
-    == "He cried, \"Stop the boat! / Bring her round,\" and ran. <c>"
+    == "He cried, \"Stop the boat! Bring her round,\" and ran. <c>"
 }
 
 test "double spacing doesn't change a story's breaks" (story: [Sentence; 3], marks: Marks) {
@@ -331,4 +331,9 @@ test "a bracket with no partner changes none of a story's breaks" (story: List<S
 test "a bracket that's closed in the next paragraph holds its sentences together" {
   expect marked("He left (it was late. She wrote:\n\nCome home) at once.")
     == "He left (it was late. She wrote: / Come home) at once. <c>"
+}
+
+test "a closing mark may begin a double-spaced line" {
+  expect marked("\"I am\n\nlost,\n\n\" Ann shouted. He cried, \" Come\n\nhere.\"")
+    == "\"I am lost, \" Ann shouted. <s> He cried, \" Come here.\" <c>"
 }

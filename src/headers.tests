@@ -212,3 +212,7 @@ test "a list doesn't make a later line like it look like a header" {
   contents = joined(3, n => "Lesson {n} .... page {n}\n")
   expect removed_from("{contents}PART TWO\nLesson 4 .... page 4\n").is_empty()
 }
+
+test "a reference that's wrapped across lines stays" {
+  expect removed_from(joined(2, n => "See the map on\npage 4{n}\nfor the route.\n\n")).is_empty()
+}

@@ -216,3 +216,39 @@ test "a list doesn't make a later line like it look like a header" {
 test "a reference that's wrapped across lines stays" {
   expect removed_from(joined(2, n => "See the map on\npage 4{n}\nfor the route.\n\n")).is_empty()
 }
+
+// Tries a book of five pages, given each one's text.
+fn expect_only_headers_go(header: Str, layout: Layout, body: fn(Int) -> Text) {
+  page = layout.text.replace("HEADER", header)
+  text = joined(5, n => page.replace("BODY", body(n)).replace("#", "{n}"))
+  expect removed_from(text) == List.filled_by(5, i => header.replace("#", "{i + 1}"))
+}
+
+test "a reference stays wherever its line is broken, and the headers around it go" {
+  reference = each(
+    "See the map on page #",
+    "the north (see page #)",
+    "Answers on Page #",
+    "See p. #",
+    "See pp. #-9#",
+    "See the maps on pages # and 9#",
+    "Turn to pg #",
+  )
+
+  words = reference.words().map(word => copy word)
+  for at in 0..words.size {
+    wrapped = "{words[..at].join(" ")}\n{words[at..].join(" ")}"
+    body = "{filler}{wrapped.trim()}\n{filler}"
+    for header in Header.all {
+      for layout in Layout.all { expect_only_headers_go(header.text, layout, _ => body) }
+    }
+  }
+}
+
+test "a page number goes, even if the line before it happens to lead into it" {
+  footer = each("Page #\n", "Page #\n\u{c}", "\npage #\n\n", "\nPage # of 9\n\u{c}")
+  text = joined(4, n => (if n == 3 { broken_page } else { filler }) + footer.replace("#", "{n}"))
+  expect removed_from(text).size == 4
+  expect removed_from(joined(4, n => "{broken_page}Page {n}\n\u{c}")).size == 4
+  expect removed_from(joined(4, n => "\u{c}Moving On\nPage {n}\n\n{filler}")).size == 7
+}

@@ -15,13 +15,14 @@ pub fn remove(source: [Line]) -> (List<Line>, List<Line>) {
 
   // A reference to a page is never removed, and nor is any of three list entries in a row.
   claim every line in result.1 { not labels.refers_to_page(line.text) }
+  claim every line in result.1 { not wrapped_references(source).has(line.number) }
   claim every at in 0..source.size {
     if begins_list(source, at) {
       every line in source[at..at + 3] { not result.1.has(line) }
     }
   }
 
-  found = header_numbers(source, references_in(source))
+  found = header_numbers(source, references_in(source).union(wrapped_references(source)))
   removed = source.filter(line => found.has(line.number))
   (without(source, found), removed)
 }
@@ -103,6 +104,49 @@ fn references_in(source: [Line]) -> Set<Int> {
   }
 
   found
+}
+
+// Returns the line numbers of the references that are wrapped across two lines. A real page number
+// can follow "they came to" as well, but then it's the one that's missing among others like it.
+fn wrapped_references(source: [Line]) -> Set<Int> {
+  var endings = List<Size>(), others = Set<(Text, Int)>()
+  for at, line in source {
+    if may_end_reference(source, at) {
+      endings.push(at)
+    } else if form_and_number(line) is some(label) {
+      _ = others.add(label)
+    }
+  }
+
+  var found = Set<Int>()
+  for at in endings {
+    is_missing_number = form_and_number(source[at]) is some((form, number))
+      and not others.has((form, number))
+      and (others.has((form, number - 1)) or others.has((form, number + 1)))
+    if not is_missing_number { found.extend([source[at - 1].number, source[at].number]) }
+  }
+
+  found
+}
+
+fn may_end_reference(source: [Line], at: Size) -> Bool {
+  previous = source.get(at - 1) else return false
+  line = source[at]
+  if not labels.refers_across(previous.text, line.text) { return false }
+
+  // With a capital, as in "Page 3", it has to run straight on from a sentence, within its page.
+  not sentences.starts_with_capital(line.text)
+    or line.gap == :adjacent
+      and source.get(at + 1)?.gap != :page
+      and sentences.starts_in_lower_case(lines.words_in(previous.text).last() else "")
+}
+
+const digits = ascii_set("0123456789")
+
+// Returns a numbered line without its digits, and its number.
+fn form_and_number(line: Line) -> (Text, Int)? {
+  label = try labels.numbered(line.text)
+  (line.text.trim().split_in(digits).list().join(""), Int(label.number))
 }
 
 // A footer meets a header at a page's edge, so only lines with leaders carry a list over one.

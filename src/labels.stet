@@ -87,17 +87,46 @@ fn plainly_typed(text: Str) -> Text {
 }
 
 // Says whether the line sends the reader to a page, as "See the map on page 40" does.
-pub fn refers_to_page(line: Str) -> Bool {
-  text = line.lower_ascii()
-  if not text.contains("page") { return false }
+pub fn refers_to_page(line: Str) -> Bool { reference_count(line) > 0 }
+
+// Says whether a reference to a page begins in the first line and ends in the second.
+pub fn refers_across(first: Str, second: Str) -> Bool {
+  // It may have more than one number, as in "on pages 40 and 41".
+  if has_only_figures(second) and refers_to_page(first) { return true }
+
+  in_both = reference_count("{unicode.trim(first)} {unicode.trim(second)}")
+  in_both > 0 and in_both > reference_count(first) + reference_count(second)
+}
+
+const other_page_words: List<Text> = ["pages", "p.", "pp.", "pg", "pg."]
+
+fn reference_count(line: Str) -> Int {
+  lower = line.lower_ascii()
+  if not ["page", "p.", "pg"].any(word => lower.contains(word)) { return 0 }
 
   // A tab before "page" sets off a header's number, so only one after it counts as a space.
-  parts = plainly_typed(text).replace("page\t", "page ").split_text(" page ").list()
-  any i in 1..parts.size {
-    last_token(parts[i - 1]) is "see" | "on" | "to" | "at" | "from"
-      and tokens_of(parts[i]).first() is some(number)
-      and is_page_number(number)
+  text = plainly_typed(lower).replace("page\t", "page ")
+
+  // A title may end with one of the other words, as in "Notes on Pages      12".
+  count_using(text, "page", _ => true)
+    + other_page_words.sum(word => count_using(text, word, rest => not rest.starts_with(" ")))
+}
+
+// Counts the references that use the word, where the rest of the line passes the test.
+fn count_using(text: Str, page_word: Str, may_follow: fn(Str) -> Bool) -> Int {
+  separator = " {page_word} "
+  parts = text.split_text(separator).list()
+  var count = 0
+  for i in 1..parts.size {
+    if last_token(parts[i - 1]) is "see" | "on" | "to" | "at" | "from"
+        and may_follow(parts[i])
+        and tokens_of(parts[i]).first() is some(number)
+        and is_page_number(number) {
+      count += 1
+    }
   }
+
+  count
 }
 
 // Says whether the line has words and then a page number, as "Lesson 1 .... page 3" does.
@@ -111,6 +140,10 @@ pub fn is_list_entry(line: Str) -> Bool {
   if not is_set_off and (tokens.all(is_counted) or is_prose(line)) { return false }
 
   tokens.any(token => not is_page_number(token) and token is not "page" | "pg" | "of")
+}
+
+pub fn has_only_figures(line: Str) -> Bool {
+  not line.chars.any(c => unicode.is_letter(c)) and line.chars.any(c => c.is_digit())
 }
 
 // Says whether a row of dots leads across the line, as it does in a table of contents.

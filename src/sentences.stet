@@ -51,7 +51,7 @@ pub fn starts_in_lower_case(text: Str) -> Bool {
 
 pub fn has_lower_case(text: Str) -> Bool { text.chars.any(c => unicode.is_lower(c)) }
 
-fn starts_with_capital(word: Str) -> Bool {
+pub fn starts_with_capital(word: Str) -> Bool {
   bare(word).chars.first() is some(c) and unicode.is_letter(c) and not unicode.is_lower(c)
 }
 

@@ -252,3 +252,10 @@ test "a page number goes, even if the line before it happens to lead into it" {
   expect removed_from(joined(4, n => "{broken_page}Page {n}\n\u{c}")).size == 4
   expect removed_from(joined(4, n => "\u{c}Moving On\nPage {n}\n\n{filler}")).size == 7
 }
+
+test "a line of verse stays when its number is the next page's" {
+  verse = "Restore us, and regain the blissful seat,      5\n"
+  text =
+    joined(6, n => "\u{c}POEMS      {n}\n\n{whole_page}{if n == 4 { verse } else { "" }}{filler}")
+  expect removed_from(text) == List.filled_by(6, i => "POEMS      {i + 1}")
+}

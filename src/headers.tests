@@ -259,3 +259,41 @@ test "a line of verse stays when its number is the next page's" {
     joined(6, n => "\u{c}POEMS      {n}\n\n{whole_page}{if n == 4 { verse } else { "" }}{filler}")
   expect removed_from(text) == List.filled_by(6, i => "POEMS      {i + 1}")
 }
+
+fn expect_passage_stays(passage: Str, page: Int, header: Str, layout: Layout) {
+  expect_only_headers_go(
+    header,
+    layout,
+    n => filler + (if n == page { passage } else { "" }) + filler,
+  )
+}
+
+test "the book's own numbered lines stay, on any page and with any number" {
+  set_time_limit(120s)
+  passage = each(
+    "Restore us, and regain the blissful seat,      NOW\n",
+    "Infantry      NOW\n",
+    "\nNOW\tAdd the flour and stir well.\n\n",
+    "\nNOW     40     50\nNEXT     60     70\n\n",
+    "\nNOW     40     50\n\nNEXT     60     70\n\n",
+    "\nNOW\nNEXT\n\n",
+  )
+
+  header = each("EMMA       #", "#       EMMA", "#", "Page #")
+  layout = each(Layout.all)
+  for page in 1..=5 {
+    for number in 1..=6 {
+      numbered = passage.replace("NOW", "{number}").replace("NEXT", "{number + 1}")
+      expect_passage_stays(numbered, page, header, layout)
+    }
+  }
+}
+
+test "a page has only one number" {
+  layout = each(Layout.all)
+  expect_passage_stays("\nTHE STORM       3\n\n", 2, "EMMA       #", layout)
+  expect_passage_stays("3\n", 2, "#", layout)
+
+  // With no form feeds, nothing tells a number that stands alone from a page's.
+  if layout != :no_feeds { expect_passage_stays("\n3\n\n", 2, "#", layout) }
+}

@@ -37,6 +37,7 @@
 - Only a word that's too long for a whole line is split, at its own dash or else with an added hyphen.
 - A word that the file splits across lines is rejoined. It keeps the hyphen unless the book has it elsewhere without one.
 - A line is removed as a header or footer if it recurs as pages do, or is just "Page 12". In doubt it stays, and a running title's first appearance stays if it could be the real title.
+- A numbered line of verse, a numbered step or a row of figures stays, even if its number is the next page's.
 - A line always stays if it has the whole word see, on, to, at or from, in any case, then one space, "page" and a number. Marks for italics are ignored, as in `_See_ page 40`, and the space may be of any kind but a tab. There and in a list, a number may be Roman, as in "page ix".
 - A reference may also say "pages", "p.", "pp." or "pg", and may be wrapped across two lines. But a line such as `Page 3` after one that ends with "to" still goes if it's set apart, or is the number that's missing among others like it.
 - "Page 3 of 9", "CHAPTER 3" and a line of prose that happens to end with a number aren't entries of a list. A form feed ends a list, unless the lines on both sides have a row of dots.

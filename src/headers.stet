@@ -166,6 +166,10 @@ data Spot {
   follows_stop: Bool,
 }
 
+fn Spot.prominence(self) -> Int {
+  if @is_at_edge { 2 } else if @stands_alone { 1 } else { 0 }
+}
+
 fn spots_of(source: [Line]) -> List<Spot> {
   claim result.size == source.size
     and every at, line in source { result[at].line_number == line.number }
@@ -205,17 +209,29 @@ fn find(source: [Line], spared: Set<Int>) -> Set<Int> {
     }
 
     if spared.has(line.number) { continue }
-    if labels.numbered(line.text) is some(label) {
-      numbered.push(Candidate { spot: spots[at], label })
+    if labels.numbered(line.text) is some(label) and not is_in_column(source, at) {
+      numbered.push(Candidate {
+        spot: spots[at],
+        label,
+        may_be_title: labels.may_be_title(line.text),
+      })
     }
 
     if labels.title(line.text) is some(title) { titles.get_or_insert(title, []).push(spots[at]) }
   }
 
-  var found = page_numbers(numbered)
+  var found = page_numbers(without_rivals(numbered))
   for title, repeats in titles { found.extend(running_title(title, repeats)) }
 
   found
+}
+
+// Says whether the line is one of a column of figures.
+fn is_in_column(source: [Line], at: Size) -> Bool {
+  any lower in max(at, 1)..min(at + 2, source.size) {
+    source[lower].gap == :adjacent
+      and source[lower - 1..lower + 1].all(line => labels.has_only_figures(line.text))
+  }
 }
 
 // The least text that a page holds, and the most that a few pages do, in bytes.
@@ -232,7 +248,26 @@ fn is_evenly_spaced(spots: [Spot]) -> Bool {
     and every i in 1..spots.size { spots[i].line_number - spots[i - 1].line_number == step }
 }
 
-data Candidate { spot: Spot, label: Numbered }
+data Candidate { spot: Spot, label: Numbered, may_be_title: Bool }
+
+// A page has one number. So of two like lines that are near each other, this drops the one that
+// stands out less, unless it says "page".
+fn without_rivals(candidates: [Candidate]) -> List<Candidate> {
+  claim every each in result { candidates.has(each) }
+
+  var lesser = Set<Int>(), latest = Map<(Text, Int), Spot>()
+  for each in candidates {
+    key = (copy each.label.title, Int(each.label.number))
+    if latest.get(key) is some(earlier) and each.spot.offset - earlier.offset <= longest_stride {
+      if earlier.prominence() < each.spot.prominence() { _ = lesser.add(earlier.line_number) }
+      if earlier.prominence() > each.spot.prominence() { _ = lesser.add(each.spot.line_number) }
+    }
+
+    latest[key] = each.spot
+  }
+
+  candidates.filter(each => each.label.says_page or not lesser.has(each.spot.line_number))
+}
 
 fn page_numbers(candidates: [Candidate]) -> Set<Int> {
   claim every number in result { candidates.any(each => each.spot.line_number == number) }
@@ -249,13 +284,22 @@ fn page_numbers(candidates: [Candidate]) -> Set<Int> {
       and found.has(before.spot.line_number)
       and Int(before.label.number) + 1 == each.label.number
       and each.spot.offset - before.spot.offset <= longest_stride
-      and (each.label.is_spread and before.label.is_spread or is_on_next_page(before, each))
+      and (is_set_alike(before, each) or is_on_next_page(before, each))
+      and candidates[i + 1..].first_where(next => found.has(next.spot.line_number))?.label.number
+        != each.label.number
     is_plain = each.label.says_page and each.label.title.is_empty() and each.spot.stands_alone
     if fits_in or is_plain { strays.push(each.spot.line_number) }
   }
 
   found.extend(strays)
   found
+}
+
+fn is_set_alike(header: Candidate, other: Candidate) -> Bool {
+  header.label.is_spread
+    and other.label.is_spread
+    and other.may_be_title
+    and other.spot.prominence() >= header.spot.prominence()
 }
 
 // Groups the lines that have one title and numbers that rise. They may rise by up to four, since a

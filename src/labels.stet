@@ -67,7 +67,14 @@ pub fn numbered(line: Str) -> Numbered? {
     return none
   }
 
-  Numbered { title: title.join(" "), number, says_page, is_spread }
+  // Rows of figures have no words, so their other numbers tell them apart.
+  others = if title.is_empty() and not says_page {
+    tokens.filter(token => number_in(token) != number)
+  } else {
+    title
+  }
+
+  Numbered { title: others.join(" "), number, says_page, is_spread }
 }
 
 // The pages before a book's first chapter have small Roman numerals.
@@ -140,6 +147,10 @@ pub fn is_list_entry(line: Str) -> Bool {
   if not is_set_off and (tokens.all(is_counted) or is_prose(line)) { return false }
 
   tokens.any(token => not is_page_number(token) and token is not "page" | "pg" | "of")
+}
+
+pub fn may_be_title(line: Str) -> Bool {
+  not has_only_figures(line) and (not is_prose(line) or is_in_title_case(line))
 }
 
 pub fn has_only_figures(line: Str) -> Bool {

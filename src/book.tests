@@ -337,3 +337,8 @@ test "a closing mark may begin a double-spaced line" {
   expect marked("\"I am\n\nlost,\n\n\" Ann shouted. He cried, \" Come\n\nhere.\"")
     == "\"I am lost, \" Ann shouted. <s> He cried, \" Come here.\" <c>"
 }
+
+test "a split word is made whole even if its end is a word too" {
+  expect marked("He went into town and in-\nto the inn.")
+    == "He went into town and into the inn. <c>"
+}

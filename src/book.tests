@@ -342,3 +342,20 @@ test "a split word is made whole even if its end is a word too" {
   expect marked("He went into town and in-\nto the inn.")
     == "He went into town and into the inn. <c>"
 }
+
+test "a word comes back whole wherever it's split, and by whichever hyphen" {
+  word = each("into", "thousand", "doctor", "morning", "McDonald")
+  hyphen = each("-", "\u{2010}", "\u{ad}")
+  for at in 1..word.size {
+    expect quote(parse("{word} {word[..at]}{hyphen}\n{word[at..]}")) == "{word} {word}"
+    expect quote(parse("{word[..at]}\u{ad}\n{word[at..]}")) == word
+  }
+
+  for compound in ["half-lit", "Anglo-Saxon"] {
+    expect quote(parse(compound.replace("-", "-\n"))) == compound
+  }
+
+  // A header that's left in isn't the rest of a word.
+  expect quote(parse("Lon-\n\u{c}THE LONG WALK")) == "Lon- THE LONG WALK"
+  expect quote(parse("Lon-\n\u{c}Page 3")) == "Lon- Page 3"
+}

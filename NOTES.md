@@ -35,7 +35,7 @@
 - The PDF has Western European letters. Other accents are dropped, Greek is respelled, and any other character prints as its number, such as `[U+2192]`. The reader is told, and `--text` has the true letters. The abbreviations and headings that are known are English.
 - The command writes the PDF and doesn't print it. The place moves when it's written.
 - Only a word that's too long for a whole line is split, at its own dash or else with an added hyphen.
-- A word that the file splits across lines is rejoined. It keeps the hyphen unless the book has it elsewhere without one.
+- A word that the file splits across lines is rejoined. It keeps the hyphen unless the book has it elsewhere without one. Before "and", "or" or "to", a hyphen that's kept is left hanging, as in "pre- and postwar".
 - A line is removed as a header or footer if it recurs as pages do, or is just "Page 12". In doubt it stays, and a running title's first appearance stays if it could be the real title.
 - A numbered line of verse, a numbered step or a row of figures stays, even if its number is the next page's.
 - A line always stays if it has the whole word see, on, to, at or from, in any case, then one space, "page" and a number. Marks for italics are ignored, as in `_See_ page 40`, and the space may be of any kind but a tab. There and in a list, a number may be Roman, as in "page ix".

@@ -252,7 +252,7 @@ fn blocks_of(source: [Line]) -> List<Block> {
       })
     }
 
-    add_line(edit current, words, vocabulary)
+    add_line(edit current, words, line.gap, vocabulary)
     may_interrupt.grow_to(current.size, doubts.may_interrupt(source, at))
   }
 
@@ -291,26 +291,37 @@ fn follows_as_usual(line: Line, previous: Line, spacing: Int) -> Bool {
 
 fn indent_of(line: Str) -> Int { line.size - line.trim_start().size }
 
-// Adds a line to its paragraph. A word that the old layout split across two lines is made whole,
-// and keeps its hyphen unless the book has the word elsewhere without one.
-fn add_line(edit paragraph: List<Text>, words: [Text], vocabulary: Set<Text>) {
-  if edit paragraph.last() is some(last) and is_split(last, words[0]) {
-    whole = last.trim_suffix("-") + words[0]
-    last = if vocabulary.has(vocabulary_key(whole)) { whole } else { last + words[0] }
+fn add_line(edit paragraph: List<Text>, words: [Text], gap: lines.Gap, vocabulary: Set<Text>) {
+  if edit paragraph.last() is some(last)
+      and rejoined(last, words[0], gap, vocabulary) is some(whole) {
+    last = whole
     paragraph.extend(words[1..])
   } else {
     paragraph.extend(words)
   }
 }
 
-// A hyphen may also be left hanging on purpose, as in "pre- and postwar".
-fn is_split(first: Str, second: Str) -> Bool {
-  first.strip_suffix("-") is some(stem)
-    and stem.chars.last() is some(before)
-    and unicode.is_letter(before)
-    and second.chars.first() is some(after)
-    and unicode.is_lower(after)
-    and second is not "and" | "or" | "to"
+const soft_hyphen = "\u{ad}"
+
+// Returns the word that the old layout split across two lines, if these are its halves. It keeps
+// its hyphen unless the book has the word elsewhere without one.
+fn rejoined(first: Str, second: Str, gap: lines.Gap, vocabulary: Set<Text>) -> Text? {
+  stem = try (first.strip_suffix("-")
+    else first.strip_suffix("\u{2010}")
+    else first.strip_suffix(soft_hyphen))
+  after = try second.chars.first()
+
+  // After a gap, a capital is likelier to begin a header than to finish "Anglo-Saxon".
+  is_name = gap == :adjacent and sentences.starts_with_capital(stem) and unicode.is_letter(after)
+  if not unicode.is_letter(try stem.chars.last()) or not (unicode.is_lower(after) or is_name) {
+    return none
+  }
+
+  whole = stem + second
+  if first.ends_with(soft_hyphen) or vocabulary.has(vocabulary_key(whole)) { return whole }
+
+  // A hyphen may also be left hanging on purpose, as in "pre- and postwar".
+  if unicode.lower(second) is "and" | "or" | "to" { none } else { first + second }
 }
 
 fn vocabulary_key(word: Str) -> Text { unicode.lower(sentences.bare(word)) }

@@ -531,3 +531,18 @@ test "a bracket that's never closed doesn't make the rest of the book one portio
     expect say("").starts_with("Ready to print: 4 pages")
   })
 }
+
+test "a story keeps its place when another with the same long licence is begun" with scenarios {
+  with_book(() => {
+    licence = numbered_book(1001, 1600)
+    write_file("first.txt", "The fox ran far away. ".repeat(150) + licence)
+    write_file("second.txt", "An owl slept all morning. ".repeat(150) + licence)
+    _ = say("open first.txt")
+    _ = read_next()
+    status = say("status")
+    _ = run_command("open second.txt")
+    _ = say("open second.txt --restart")
+    _ = say("open first.txt")
+    expect say("status") == status
+  })
+}

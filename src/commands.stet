@@ -30,6 +30,18 @@ pub fn open(file: Path, keeps_headers: Bool, restarts: Bool) {
       }
   }
 
+  // Another file only gives up its place if the place is found in this one.
+  claim before shelf.save(now) {
+    last shelf.load returned was
+      and last io.real_path returned path
+      and last source.read_book returned words
+      and every known in was.books {
+        known.path == path
+          or known.bookmark_in(words) is not none
+          or any kept in now.books { kept.path == known.path and kept.has_place_of(known) }
+      }
+  }
+
   // A file that was open before carries on from its own place.
   claim before shelf.save(now) {
     last shelf.load returned was

@@ -533,11 +533,13 @@ test "a bracket that's never closed doesn't make the rest of the book one portio
 }
 
 test "a story keeps its place when another with the same long licence is begun" with scenarios {
+  page_count = each(1, 4, 1000)  // The place is in the story, in the licence or at the end.
   with_book(() => {
     licence = numbered_book(1001, 1600)
     write_file("first.txt", "The fox ran far away. ".repeat(150) + licence)
     write_file("second.txt", "An owl slept all morning. ".repeat(150) + licence)
     _ = say("open first.txt")
+    _ = say("pages {page_count}")
     _ = read_next()
     status = say("status")
     _ = run_command("open second.txt")

@@ -62,7 +62,11 @@ pub fn open(file: Path, keeps_headers: Bool, restarts: Bool) {
     same_file else saved.books.find_last_where(known => known.is_edition(words))
   }
 
-  earlier = known_at.map(at => saved.books.remove(at))
+  earlier = known_at.map(at => copy saved.books[at])
+  if known_at is some(at) and (same_file is not none or saved.books[at].is_superseded_by(words)) {
+    _ = saved.books.remove(at)
+  }
+
   opened = if earlier is some(known) and not restarts {
     Entry { ..known, path, keeps_headers }
   } else {

@@ -61,6 +61,15 @@ pub fn Entry.is_edition(self, other: [Word]) -> Bool {
   editions.align(@words, other).shared_words * 4 > 3 * max(@words.size, other.size)
 }
 
+// Says whether another file has the place and nearly all the words, so that this entry can go.
+// A short story may only look like an edition of another, because they have one long licence.
+pub fn Entry.is_superseded_by(self, other: [Word]) -> Bool {
+  claim if result { @bookmark_in(other) is not none }
+
+  @bookmark_in(other) is not none
+    and editions.align(@words, other).shared_words * 20 >= 19 * @words.size
+}
+
 pub fn Entry.with_place(self, now: [Word], bookmark: Bookmark) -> Entry {
   Entry {
     path: @path,

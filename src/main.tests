@@ -548,3 +548,14 @@ test "a story keeps its place when another with the same long licence is begun" 
     expect say("status") == status
   })
 }
+
+test "two editions of a book share one place" with scenarios {
+  with_book(() => {
+    write_file("new.txt", "A new preface.\n\n" + numbered_book(3, 300))
+    _ = read_next()
+    _ = say("open new.txt")
+    last = last_number(read_next())
+    _ = say("open book.txt")
+    expect_next_is(last + 1)
+  })
+}

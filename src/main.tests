@@ -559,3 +559,13 @@ test "two editions of a book share one place" with scenarios {
     expect_next_is(last + 1)
   })
 }
+
+test "undo doesn't go to the beginning after a lost place is recovered" with scenarios {
+  with_book(() => {
+    _ = read_next()
+    write_file("book.txt", numbered_book(1, 20) + numbered_book(200, 300))
+    _ = say("back n205")
+    expect refusal("undo").contains("nothing to undo")
+    expect_next_is(205)
+  })
+}

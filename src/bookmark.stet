@@ -22,6 +22,8 @@ pub spec fn Bookmark.follows(self, earlier: Bookmark) -> Bool {
     and @history[..@history.size - 1] == earlier.history
 }
 
+pub spec fn Bookmark.can_undo(self) -> Bool { @history.size > 0 }
+
 // Where the portion that was just taken began, or none if the place got here some other way.
 pub spec fn Bookmark.portion_start(self) -> Size? {
   if @history.last() is some(move) and move.was_portion { move.from } else { none }
@@ -95,7 +97,7 @@ pub fn Bookmark.repeat_portion(edit self, words: [Word]) -> Span? {
 
 // Takes back the latest move. Returns false if there's none.
 pub fn Bookmark.undo(edit self) -> Bool {
-  claim result == (old @history.size > 0)
+  claim result == (old self).can_undo()
   claim if result { (old self).follows(self) } else { self == old self }
 
   // Any portion, `back` or `skip` can be undone, which leaves the bookmark just as it was before.

@@ -165,7 +165,8 @@ fn announce(page_count: Int, words: [Word], span: Span) {
 pub type Direction = back | ahead
 
 pub fn seek(typed: Str, direction: Direction) {
-  // The place moves in the direction that was asked for, by one move that can be undone.
+  // The place moves in the direction that was asked for, by one move that can be undone. If it was
+  // lost, there's no earlier place for `undo` to return to.
   claim before shelf.save(now) {
     last shelf.load returned was
       and last source.read_book returned words
@@ -174,6 +175,8 @@ pub fn seek(typed: Str, direction: Direction) {
         moved = now.current().bookmark
         moved.follows(mark)
           and if direction == :back { moved.place < mark.place } else { moved.place > mark.place }
+      } else {
+        not now.current().bookmark.can_undo()
       }
   }
 

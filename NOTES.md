@@ -47,7 +47,7 @@
 - If the place is inside a sentence, `again` finishes that sentence, and moves the place to its end.
 - The place is lost if the 100 words on each side of it are gone, or the file is another book. Nothing is then printed until the file is put right, or `back`, `skip` or `--restart` gives a place.
 - A newly opened file carries on from a known book's place if they share over three quarters of their words. The earlier file keeps a place of its own too, unless the new one has that place and 95% of its words.
-- `back` and `skip` only move the place. Among the closest matches in the book, they take the nearest in their direction, or the first if the place is lost.
+- `back` and `skip` only move the place. Among the closest matches in the book, they take the nearest in their direction, or the first if the place is lost. There's then nothing to undo.
 - A phrase ignores case, accents and punctuation, and may have one slip in every six characters.
 - Files may be UTF-8, Windows-1252, or UTF-16 with a byte order mark.
 - The exit code is 2 for a wrong command line and 1 for any other failure. A finished book isn't a failure.

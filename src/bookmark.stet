@@ -13,7 +13,7 @@ data Move { from: Size, was_portion: Bool }
 pub type Bookmark { pub readonly place: Size = 0, history: List<Move> = [] }
 pub Bookmark is Json
 
-pub fn Bookmark.new() -> Bookmark { Bookmark {} }
+pub fn Bookmark.new(place: Size = 0) -> Bookmark { Bookmark { place } }
 
 // Says whether this is one move on from `earlier`, so that `undo` would return to it.
 pub spec fn Bookmark.follows(self, earlier: Bookmark) -> Bool {

@@ -187,13 +187,15 @@ pub fn seek(typed: Str, direction: Direction) {
   words = source.read_book(current.path, current.keeps_headers)
   matches = phrase.find(words, typed)
   first = matches.first() else fail error.other("Those words weren't found. Try fewer, or others.")
-  known = current.bookmark_in(words)
+  moved = if current.bookmark_in(words) is some(known) {
+    var mark = copy known
+    mark.go_to(words, nearest(matches, words, known.place, direction))
+    mark
+  } else {
+    // The place was lost, and the first match is the one that can't skip anything.
+    Bookmark(book.sentence_start(words, first))
+  }
 
-  // If the place was lost, the first match is the one that can't skip anything.
-  at = if known is some(mark) { nearest(matches, words, mark.place, direction) } else { first }
-
-  var moved = copy known else Bookmark()
-  moved.go_to(words, at)
   saved.keep_place(words, moved)
   shelf.save(saved)
   Console.print(whereabouts(words, moved.place))

@@ -15,16 +15,20 @@ pub fn remove(source: [Line]) -> (List<Line>, List<Line>) {
 
   // A reference to a page is never removed, and nor is any of three list entries in a row.
   claim every line in result.1 { not labels.refers_to_page(line.text) }
-  claim every line in result.1 { not wrapped_references(source).has(line.number) }
+  claim every line in result.1 { not is_wrapped_reference(source, line) }
   claim every at in 0..source.size {
     if begins_list(source, at) {
       every line in source[at..at + 3] { not result.1.has(line) }
     }
   }
 
-  found = header_numbers(source, references_in(source).union(wrapped_references(source)))
+  found = header_numbers(source, references_in(source))
   removed = source.filter(line => found.has(line.number))
   (without(source, found), removed)
+}
+
+spec fn is_wrapped_reference(source: [Line], line: Line) -> Bool {
+  wrapped_references(source).has(line.number)
 }
 
 // Says whether the line `at` and the next two are entries of one list. A form feed ends a list,
@@ -75,6 +79,10 @@ const shortest_list = 3
 // numbers rise as a header's do, so they're never removed, and never count against another line.
 fn references_in(source: [Line]) -> Set<Int> {
   claim every line in source {
+    if is_wrapped_reference(source, line) { result.has(line.number) }
+  }
+
+  claim every line in source {
     if labels.refers_to_page(line.text) { result.has(line.number) }
   }
 
@@ -84,7 +92,7 @@ fn references_in(source: [Line]) -> Set<Int> {
     }
   }
 
-  var found = Set<Int>(), list = List<Int>()
+  var found = wrapped_references(source), list = List<Int>()
   for at, line in source {
     invariant list.size <= at
     invariant every i in at - list.size..at { list.has(source[i].number) }

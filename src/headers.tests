@@ -297,3 +297,12 @@ test "a page has only one number" {
   // With no form feeds, nothing tells a number that stands alone from a page's.
   if layout != :no_feeds { expect_passage_stays("\n3\n\n", 2, "#", layout) }
 }
+
+test "a chapter's bare number stays in a book whose headers say page" {
+  layout = each(Layout.all)
+  for page in 1..=5 {
+    for number in 1..=9 {
+      expect_passage_stays("\n{number}\n\n", page, "Page # of 5", layout)
+    }
+  }
+}

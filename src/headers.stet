@@ -310,16 +310,16 @@ fn is_set_alike(header: Candidate, other: Candidate) -> Bool {
     and other.spot.prominence() >= header.spot.prominence()
 }
 
-// Groups the lines that have one title and numbers that rise. They may rise by up to four, since a
-// title is often on every other page, and a chapter's first page has none.
+// Groups the lines that have the same words and numbers that rise. They may rise by up to four,
+// since a title is often on every other page, and a chapter's first page has none.
 fn rising_runs(candidates: [Candidate]) -> List<List<Candidate>> {
   claim every run in result { run.all(each => candidates.has(each)) }
 
-  var runs = List<List<Candidate>>(), run_ending_with = Map<(Text, Int), Int>()
+  var runs = List<List<Candidate>>(), run_ending_with = Map<(Text, Bool, Int), Int>()
   for each in candidates {
-    number = Int(each.label.number)
+    (title, says_page, number) = (each.label.title, each.label.says_page, Int(each.label.number))
     earlier =
-      [1, 2, 3, 4].filter_map(step => run_ending_with.get((each.label.title, number - step)))
+      [1, 2, 3, 4].filter_map(step => run_ending_with.get((title, says_page, number - step)))
     nearest = earlier.first_where(at => {
       last = runs[at][runs[at].size - 1]
       last.label.number < number and each.spot.offset - last.spot.offset <= longest_stride
@@ -328,7 +328,7 @@ fn rising_runs(candidates: [Candidate]) -> List<List<Candidate>> {
     at = nearest else runs.size
     if at == runs.size { runs.push([]) }
     runs[at].push(each)
-    run_ending_with[(each.label.title, number)] = at
+    run_ending_with[(title, says_page, number)] = at
   }
 
   runs
@@ -341,7 +341,7 @@ fn is_page_numbering(run: [Candidate]) -> Bool {
   for i in 1..run.size {
     (before, each) = (run[i - 1], run[i])
     is_far = each.spot.offset - before.spot.offset >= shortest_page
-    if before.label.says_page and each.label.says_page or is_on_next_page(before, each) {
+    if each.label.says_page or is_on_next_page(before, each) {
       certain += 1
     } else if is_far and (each.label.is_spread or each.spot.interrupts) {
       likely += 1

@@ -8,6 +8,19 @@
 - **What if a restored line has the last words that were read?** If an older shelf's place is just after
   the heading `Lesson 1`, and restored contents before it have `Lesson 1` too, the shelf doesn't say
   which was read. The earlier is taken, so a little may come twice, but nothing is skipped.
+- **Should a line of the book that recurs as a header does be kept?** `January 1`, `January 2` or
+  `Dear Ann` at the top of successive pages is removed, and so are `(page 40)` and `(page 41)` on lines
+  of their own. That breaks rule 1, but keeping them would leave in real headers of the same shape.
+- **Should more kinds of sentence be kept whole?** README.md lists where a portion can still end
+  midsentence, against rule 2. Ending only between paragraphs would cure most, but make portions uneven.
+- **Should a quotation have a greatest length?** In a file with no gaps between paragraphs, an unclosed
+  `"` and a much later `6" plank` make one sentence, which may be 100 pages. A limit would cure that,
+  but could divide a long speech that its sentence goes on from.
+- **Should `back` prefer a near match that was read to an exact one that wasn't?** `back white whales`
+  is refused if "white whale" was read and "white whales" comes later, and it suggests `skip`.
+- **Should a file that only resembles a known book begin at the beginning?** A short story with the
+  same long licence as another carries on from the other's place, which may be past its end. The reader
+  is told, and `--restart` puts it right. A stricter match would miss some real new editions.
 
 ## Rules that must always hold
 1. I get every word of my book once and in order, apart from marked recaps and old page headers.

@@ -46,7 +46,9 @@ A portion ends between sentences, and recaps, `back` and `skip` go by the same o
 sentence that it's in, or doesn't close in its paragraph, so a long speech needn't come in one sitting.
 
 Only double quotation marks count, straight (`"`) or curly (`“ ”`). Single ones may be apostrophes, so
-a portion can still end at a stop inside speech that's in single marks.
+a portion can still end at a stop inside speech that's in single marks, `« »` or `„ “`. It can also end
+at a stop in quoted verse whose next line is indented, after a footnote that interrupts a sentence, at
+a `?` or `!` that a capital follows midsentence, and after an unusual abbreviation such as `Admir.`
 
 ## Page headers
 Headers and footers such as `Page 12`, `Page 3 of 9` and `The Long Walk, page 3` are left out. A line
@@ -73,7 +75,7 @@ Each proof is about one command, given the files that it read. None says that a 
   between the margins, going by the program's table of letter widths.
 - A portion ends at the end of the book, or at a break that was found after a sentence or a heading.
   There's never a break between words that were found to be tied together, by a quotation, brackets
-  or an opening cry. Finding the stops and the ties is only tested.
+  or an opening cry, even across a header that's left in. Finding the stops and the ties is only tested.
 
 **Your place**
 - When a portion is prepared, your place is only saved after its pages have been written. The place
@@ -81,12 +83,14 @@ Each proof is about one command, given the files that it read. None says that a 
 - `again` begins where the last portion did. It leaves your place alone, unless that's inside a sentence.
 - `undo` saves your place as it was before the latest portion, `back` or `skip`, and so on back
   through the earlier ones. Carrying those earlier places into a changed file is only tested.
-- Unless your place was lost, `back` only moves it backward, and `skip` only forward.
+- Unless your place was lost, `back` only moves it backward, and `skip` only forward. If it was
+  lost, they leave nothing to undo.
 - Those commands leave your other books and your settings alone.
 - Changing the type size, the width, the paper or the length saves every book's place as it was.
   Nor do `status` and `headers` move a place.
-- `open` forgets no place, and a file that was open before has its own place again, unless you
-  `--restart` that file.
+- A file that you `open` again has the place that's saved for it, unless you `--restart` it. Other
+  files keep their places, except that one may hand its place over to a newly opened file in which
+  that place is found. Judging that the two are one book is only tested.
 - If the book's words haven't changed, your place is found where it was. If they have, no unread word
   that was matched in the new file is left behind you. Matching them is only tested.
 - A place from before page references were kept is always found, if the book has only gained words.

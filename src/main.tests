@@ -569,3 +569,12 @@ test "undo doesn't go to the beginning after a lost place is recovered" with sce
     expect_next_is(205)
   })
 }
+
+test "back goes to a near match that was read, though an exact one comes later" with scenarios {
+  with_book(() => {
+    write_file("sea.txt", "We saw the white whale at dawn. We sailed on. White whales are rare.")
+    _ = say("open sea.txt")
+    _ = say("skip sailed on")
+    expect say("back white whales").contains("Next comes: We saw the white whale at dawn.")
+  })
+}

@@ -182,6 +182,15 @@ pub fn seek(typed: Str, direction: Direction) {
 
   claim if succeeds { shelf.save returned _ }
 
+  // Whatever lies ahead, `back` never refuses a phrase that's found in what has been read.
+  claim shelf.save called
+    or not (direction == :back
+      and last shelf.load returned was
+      and last source.read_book returned words
+      and was.books.last() is some(current)
+      and current.bookmark_in(words) is some(mark)
+      and phrase.find(words.first_items(mark.place), typed).size > 0)
+
   var saved = shelf.load()
   current = saved.current()
   words = source.read_book(current.path, current.keeps_headers)

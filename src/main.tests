@@ -578,3 +578,34 @@ test "back goes to a near match that was read, though an exact one comes later" 
     expect say("back white whales").contains("Next comes: We saw the white whale at dawn.")
   })
 }
+
+// Sentences with the slips that it takes to find "great white whales", which may have up to three.
+table Sighting | text: Str            | slips: Int {
+  exact        | "great white whales" | 0
+  near         | "great white whale"  | 1
+  farthest     | "grey white whale"   | 3
+  too_far      | "grey whits whale"   | 4
+}
+
+test "back takes the closest match that was read, and the nearest of equals" (
+  sightings: [Sighting; 4],
+) with scenarios {
+  set_time_limit(120s)
+  with_book(() => {
+    log = List.filled_by(4, day => "Day d{day} had {sightings[day].text} nearby.")
+    write_file("book.txt", log.join(" "))
+    for place in 1..4 {
+      _ = say("skip d{place}")
+      day = sightings[..place].find_last_where(seen => {
+        seen.slips <= 3 and sightings[..place].all(other => seen.slips <= other.slips)
+      })
+
+      if day is some(found) {
+        expect say("back great white whales").contains("Next comes: Day d{found} ")
+      } else {
+        expect refusal("back great white whales").contains("skip")
+          == sightings[place..].any(ahead => ahead.slips <= 3)
+      }
+    }
+  })
+}

@@ -16,8 +16,6 @@
 - **Should a quotation have a greatest length?** In a file with no gaps between paragraphs, an unclosed
   `"` and a much later `6" plank` make one sentence, which may be 100 pages. A limit would cure that,
   but could divide a long speech that its sentence goes on from.
-- **Should `back` prefer a near match that was read to an exact one that wasn't?** `back white whales`
-  is refused if "white whale" was read and "white whales" comes later, and it suggests `skip`.
 - **Should a file that only resembles a known book begin at the beginning?** A short story with the
   same long licence as another carries on from the other's place, which may be past its end. The reader
   is told, and `--restart` puts it right. A stricter match would miss some real new editions.
@@ -29,6 +27,7 @@
 4. No line is wider than I chose, or runs off the paper.
 5. When the book's file changes, I carry on from the same words. If they can't be found, I'm told.
 6. My place only moves past pages that were really made for me.
+7. If I type a phrase that I've read, with at most a small slip, `back` takes me back, whatever the rest of the book says.
 
 ## Other rules
 - A portion's length is in pages and includes its recap, so larger type gives fewer words. `tired` stops at half a page.
@@ -60,7 +59,9 @@
 - If the place is inside a sentence, `again` finishes that sentence, and moves the place to its end.
 - The place is lost if the 100 words on each side of it are gone, or the file is another book. Nothing is then printed until the file is put right, or `back`, `skip` or `--restart` gives a place.
 - A newly opened file carries on from a known book's place if they share over three quarters of their words. The earlier file keeps a place of its own too, unless the new one has that place and 95% of its words.
-- `back` and `skip` only move the place. Among the closest matches in the book, they take the nearest in their direction, or the first if the place is lost. There's then nothing to undo.
+- `back` and `skip` only move the place. `back` takes the closest match that begins before it, and the nearest among equals. It only suggests `skip` if there's a match ahead and none behind.
+- A match for `back` may run on past the place, unless it's closer without the words that were read.
+- Among the closest matches in the whole book, `skip` takes the nearest ahead. If the place is lost, both commands take the first of those, and there's nothing to undo.
 - A phrase ignores case, accents and punctuation, and may have one slip in every six characters.
 - Files may be UTF-8, Windows-1252, or UTF-16 with a byte order mark.
 - The exit code is 2 for a wrong command line and 1 for any other failure. A finished book isn't a failure.

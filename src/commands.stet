@@ -194,14 +194,13 @@ pub fn seek(typed: Str, direction: Direction) {
   var saved = shelf.load()
   current = saved.current()
   words = source.read_book(current.path, current.keeps_headers)
-  matches = phrase.find(words, typed)
-  first = matches.first() else fail error.other("Those words weren't found. Try fewer, or others.")
   moved = if current.bookmark_in(words) is some(known) {
     var mark = copy known
-    mark.go_to(words, nearest(matches, words, known.place, direction))
+    mark.go_to(words, destination(words, typed, known.place, direction))
     mark
   } else {
     // The place was lost, and the first match is the one that can't skip anything.
+    first = phrase.find(words, typed).first() else fail not_found()
     Bookmark(book.sentence_start(words, first))
   }
 
@@ -210,15 +209,26 @@ pub fn seek(typed: Str, direction: Direction) {
   Console.print(whereabouts(words, moved.place))
 }
 
-fn nearest(matches: [Size], words: [Word], place: Size, direction: Direction) -> Size {
+fn not_found() -> error.Error {
+  error.other("Those words weren't found. Try fewer, or others.")
+}
+
+fn destination(words: [Word], typed: Str, place: Size, direction: Direction) -> Size {
   // Going back never moves the place forward.
   claim if succeeds and direction == :back { result < place }
 
   match direction {
-    :back => matches.last_where(at => at < place)
-      else fail error.other("Those words come later than your place. To go there, use reading skip")
-    :ahead => matches.first_where(at => book.sentence_start(words, at) > place)
-      else fail error.other("Those words don't come after your place. To go back, use reading back")
+    :back => phrase.find_before(words, typed, place) else {
+      if phrase.find(words[place..], typed).is_empty() { fail not_found() }
+      fail error.other("Those words come later than your place. To go there, use reading skip")
+    }
+    :ahead => {
+      matches = phrase.find(words, typed)
+      if matches.is_empty() { fail not_found() }
+      matches.first_where(at => book.sentence_start(words, at) > place) else fail error.other(
+        "Those words don't come after your place. To go back, use reading back"
+      )
+    }
   }
 }
 

@@ -406,7 +406,7 @@ test "a phrase that isn't behind the reader leaves him where he is" with scenari
   with_book(() => {
     last = last_number(read_next())
     expect refusal("back white whale").contains("weren't found")
-    expect refusal("back sentence n250 here").contains("later than your place")
+    expect refusal("back n250").contains("later than your place")
     expect refusal("skip sentence n2 here").contains("don't come after your place")
     expect run_command("back").exit_code == 2
     expect_next_is(last + 1)
@@ -572,6 +572,9 @@ test "undo doesn't go to the beginning after a lost place is recovered" with sce
 
 test "back goes to a near match that was read, though an exact one comes later" with scenarios {
   with_book(() => {
+    _ = read_next()
+    expect say("back sentence n250 here").contains("Next comes: This is sentence n50 here.")
+
     write_file("sea.txt", "We saw the white whale at dawn. We sailed on. White whales are rare.")
     _ = say("open sea.txt")
     _ = say("skip sailed on")

@@ -6,20 +6,49 @@ import ./sentences
 // One slip is forgiven for every so many characters.
 const characters_per_slip = 6
 
-// Returns the words at which the closest matches in the whole book begin, in order.
+// Returns the words at which the closest matches begin, in order.
 pub fn find(words: [Word], phrase: Str) -> List<Size> {
   claim every at in result { at < words.size }
 
-  pattern = lines.words_in(phrase).flat_map(spaced) + [' ']
-  if pattern.size == 1 { return [] }
+  pattern = pattern_of(phrase) else return []
+  closest(slips_from_each(words, pattern), pattern)
+}
+
+// Returns the closest match that begins before `place`, and the last of those that are as close.
+pub fn find_before(words: [Word], phrase: Str, place: Size) -> Size? {
+  claim if result is some(at) { at < place }
+  claim if result is none { find(words.first_items(place), phrase).is_empty() }
+
+  pattern = try pattern_of(phrase)
   slips = slips_from_each(words, pattern)
+
+  // A match may run on past the place. But one that begins at the place also seems to begin a word
+  // or two sooner, with those words as slips. Then only the words that were read are searched.
+  first_unread = words[place..].find_where(word => not spaced(word.text).is_empty())
+  if closest(slips[..place], pattern).last() is some(at)
+      and not (first_unread is some(offset) and slips[place + offset] < slips[at]) {
+    return at
+  }
+
+  find(words.first_items(place), phrase).last()
+}
+
+fn closest(slips: [Int], pattern: [Char]) -> List<Size> {
+  claim every at in result { at < slips.size }
+
   fewest = slips.min() else return []
   var found = List<Size>()
-  for at in 0..words.size {
+  for at in 0..slips.size {
     if slips[at] == fewest and fewest <= (pattern.size - 2) / characters_per_slip { found.push(at) }
   }
 
   found
+}
+
+// Returns none if the phrase is only punctuation.
+fn pattern_of(phrase: Str) -> List<Char>? {
+  letters = lines.words_in(phrase).flat_map(spaced)
+  if letters.is_empty() { none } else { letters + [' '] }
 }
 
 // With a space before each word and after the last, a phrase only matches whole words exactly.

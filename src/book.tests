@@ -359,3 +359,19 @@ test "a word comes back whole wherever it's split, and by whichever hyphen" {
   expect quote(parse("Lon-\n\u{c}THE LONG WALK")) == "Lon- THE LONG WALK"
   expect quote(parse("Lon-\n\u{c}Page 3")) == "Lon- Page 3"
 }
+
+const song = """
+  The cook sang,
+
+      "Row, my brothers, row!
+        The stream runs fast.
+      The rapids are near.
+        The daylight is past,"
+
+  and beat time on a pan.
+  """
+
+test "an indented line of quoted verse isn't a place to stop" {
+  words = parse(song)
+  expect sentence_end(words, 0) == words.size
+}

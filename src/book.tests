@@ -375,3 +375,94 @@ test "an indented line of quoted verse isn't a place to stop" {
   words = parse(song)
   expect sentence_end(words, 0) == words.size
 }
+
+table Margin | text: Str {
+  flush      | ""
+  shallow    | "  "
+  deep       | "      "
+  tab        | "\t"
+}
+
+// Begins a line after each stop, with each of the margins in turn.
+fn as_verse(text: Str, margins: [Margin]) -> List<Text> {
+  rows = text.replace(". ", ".\n").replace("! ", "!\n").replace("? ", "?\n")
+  var verse = List<Text>()
+  for at, row in rows.lines() { verse.push(margins[at % margins.size].text + row) }
+  verse
+}
+
+fn with_bars(text: Str) -> Text {
+  parse(text).map(word => word.text + if word.pause == :midsentence { "" } else { "|" }).join(" ")
+}
+
+test "speech that its sentence goes on from is whole, however its lines are indented" (
+  lead: Lead,
+  spoken: [Spoken; 2],
+  marks: Marks,
+  margins: [Margin; 5],
+  interruption: Interruption,
+) {
+  for ending in Ending.all.filter(ending => ending.goes_on) {
+    sentence = "{lead.text}{spoken[0].text} today. ROW ON! {spoken[1].text}{ending.text}"
+      .replace("|", "")
+      .replace("<", marks.opening)
+      .replace(">", marks.closing)
+    verse = as_verse(sentence, margins)
+    for gap in ["\n", "\n\n"] {
+      rowing = "We rowed{gap}" + "and rowed{gap}".repeat(10) + "homeward."
+      expect with_bars("{rowing}{gap}{verse.join(gap)}{gap}We left.")
+        == "{quote(parse(rowing))}| {sentence}| We left.|"
+    }
+
+    for at in 1..verse.size {
+      words = parse(verse[..at].join("\n") + interruption.text + verse[at..].join("\n"))
+      expect sentence_end(words, 0) == words.size
+    }
+  }
+}
+
+test "verse is whole if only the words after the next blank line show that it goes on" {
+  ending = each("past.\"", "past!\"", "past\"") + each("\n\n", "\n\n--", "\n\n— ")
+  words = parse(song.replace("past,\"\n\n", ending))
+  expect sentence_end(words, 0) == words.size
+}
+
+test "verse is whole if its lines are long, or begin with quotations of their own" {
+  marks = each(Marks.all)
+  line = each(
+    "And on ".repeat(30) + "again.",
+    "<Pull away!> he shouted.\n    <We will,> they answered.",
+    "Fetch a 6\" plank.\n    Fetch a 4\" plank.",
+  )
+  verse = "<Row, my brothers!\n  {line}\nThe rapids are near,> he sang."
+  words = parse(verse.replace("<", marks.opening).replace(">", marks.closing))
+  expect sentence_end(words, 0) == words.size
+}
+
+test "paragraphs that only indents show have the breaks that blank lines would give them" (
+  story: List<Sentence>,
+  marks: Marks,
+) {
+  others: List<Text> = [
+    "<I was born inland. We kept the mill.",
+    "<It was swept away. I walked to the coast.",
+    "<I found a ship. It sailed at once,> he said.",
+    "He had a 6\" plank. It was heavy.",
+    "They came. Alas!",
+    "He left (for good. It rained.",
+    "She wrote this:",
+    "Alas! We are lost.",
+    "We had a) no oars. We had no sail.",
+    "We rowed " + "on and ".repeat(30) + "on again.",
+    "It is late. We must go,> he said.",
+  ]
+  paragraphs = (others + story.map(sentence => "It rained. {sentence.text()}")).map(paragraph => {
+    paragraph
+      .replace("|", "")
+      .replace(" ", "\n")
+      .replace("<", marks.opening)
+      .replace(">", marks.closing)
+  })
+
+  expect marked(paragraphs.join("\n    ")) == marked(paragraphs.join("\n\n"))
+}

@@ -22,7 +22,7 @@
 
 ## Rules that must always hold
 1. I get every word of my book once and in order, apart from marked recaps and old page headers.
-2. My reading never stops in the middle of a sentence, even one with speech in it.
+2. My reading never stops in the middle of a sentence, even one with speech or verse in it.
 3. Changing the type size never moves my place.
 4. No line is wider than I chose, or runs off the paper.
 5. When the book's file changes, I carry on from the same words. If they can't be found, I'm told.
@@ -35,11 +35,13 @@
 - A portion only ends on a heading if its second half has no other break, as in a table of contents. One at the foot of an old page may be the start of a sentence, and stays with the text after it.
 - A stop that may belong to an initial, an abbreviation or quoted speech isn't taken for a sentence's end.
 - A sentence that's longer than a sitting is given whole, so text with no sentence punctuation can come in very long portions.
-- A sentence goes on after a quotation if there's a comma just inside or outside the closing mark, or the paragraph's next word begins in lower case. A dash isn't a word.
+- A sentence goes on after a quotation if there's a comma just inside or outside the closing mark, or the next word begins in lower case, even after a blank line. A dash isn't a word.
+- Such a quotation is kept whole over indents and long lines, and is printed as one paragraph. The usual gap in a double-spaced file doesn't count as a blank line.
+- An opening mark after an indent begins a new paragraph of a speech, unless the earlier quotation gets a closing mark of its own. That mark can't follow a digit, or come after 50 words with no indent.
 - A word that ends with `!` counts as a sentence's first if it begins a paragraph or a quotation, or has a capital and follows any stop. So `Oh! Oh! I am lost.` isn't divided.
 - An old page's edge between two sentences begins a paragraph. Inside a sentence's quotation or brackets, or after its opening cry, it doesn't.
 - A sentence may go on past a caption, or a line that looks like a page header. So there's only a break there if the words on each side plainly end one sentence and begin another. A chapter's title can look like a header, unless it begins like `Chapter 3`.
-- In a double-spaced file, a sentence may go on over the usual gap between lines. Only a wider gap or an indent is sure to begin a paragraph.
+- In a double-spaced file, a sentence may go on over the usual gap between lines. Only a wider gap, or an indent outside such a quotation, is sure to begin a paragraph.
 - Inside brackets, only a paragraph's end is a break. A bracket that isn't closed by the end of the next paragraph is taken for a misprint, and ignored.
 - A recap is marked `[Recap]` and ends at `[New reading]`. It has up to 30 words, and is cut toward 8 to stay within a third of the sitting.
 - Paragraphs are refilled, so verse and tables lose their line breaks.

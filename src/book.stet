@@ -131,8 +131,9 @@ fn pause_after(paragraph: Paragraph, following: read Paragraph?, follows_break: 
   next = following else return :chapter
 
   // A sentence may run on past a quotation, a caption or a page header that's set apart inside it.
-  runs_on =
-    sentences.starts_in_lower_case(next[0]) and not sentences.starts_in_lower_case(paragraph[0])
+  resumes_with = next.first_where(word => word is not "—" | "–" | "--") else ""
+  runs_on = sentences.starts_in_lower_case(resumes_with)
+    and not sentences.starts_in_lower_case(paragraph[0])
   is_aside = not follows_break and (is_heading(paragraph) or paragraph[0].starts_with("["))
   if runs_on or is_aside { return :midsentence }
   if is_heading(paragraph) { return :heading }
@@ -167,7 +168,7 @@ pub fn names_section(first: Str, second: Str) -> Bool {
 }
 
 // Returns the paragraphs, and for each word of the book, whether it's tied to the next. An old
-// page's edge or double spacing doesn't end a paragraph between words that are tied.
+// page's edge, an indent or double spacing doesn't end a paragraph between words that are tied.
 fn paragraphs_of(take blocks: List<Block>) -> (List<Paragraph>, List<Bool>) {
   claim joined(result.0) == words_of(old blocks)
   claim result.1 == ties_in(old blocks)
@@ -200,33 +201,46 @@ fn paragraphs_of(take blocks: List<Block>) -> (List<Paragraph>, List<Bool>) {
   (paragraphs, is_tied)
 }
 
-// Blocks that may have been cut from one paragraph are read together.
+// Blocks that may have been cut from one paragraph, or one verse, are read together.
 fn ties_in(blocks: [Block]) -> List<Bool> {
   claim result.size == words_of(blocks).size and result.last() != true
 
-  var is_tied = List<Bool>(), together = List<Text>()
+  var is_tied = List<Bool>(), together = List<Text>(), indents = Set<Int>()
   for at, block in blocks {
     invariant is_tied.size + together.size == words_of(blocks[..at]).size
 
     together.extend(block.words)
     may_carry_on = blocks.get(at + 1) is some(next)
-      and block.may_be_cut
+      and block.edge == :cut
       and not is_heading(block.words)
       and not is_heading(next.words)
-    if not may_carry_on {
-      is_tied.extend(ties.find(together))
+    if block.edge == :indent and at + 1 < blocks.size {
+      _ = indents.add(together.size)
+    } else if not may_carry_on {
+      is_tied.extend(ties.find(together, indents, words_after(blocks, at)))
       together.clear()
+      indents = Set()
     }
   }
 
   is_tied
 }
 
+// What sets a block apart from the next.
+pub type Edge =
+  | cut     // Only a page's edge, or the usual space between lines.
+  | indent  // An indent or the end of a long line, with no more than the usual space.
+  | gap
+
 // What looks like a paragraph, going by the lines at each end of it.
 pub data Block {
   words: Paragraph,
   may_interrupt: List<Bool>,  // For each word, whether its line may be a header or a caption.
-  may_be_cut: Bool,           // Only a page's edge or the usual space between lines comes after it.
+  edge: Edge,
+}
+
+pub fn words_after(blocks: [Block], at: Size) -> [Text] {
+  if blocks.get(at + 1) is some(next) { next.words } else { [] }
 }
 
 spec fn words_of(blocks: [Block]) -> [Text] { blocks.flat_map(block => block.words) }
@@ -248,7 +262,7 @@ fn blocks_of(source: [Line]) -> List<Block> {
       blocks.push(Block {
         words: replace(edit current, []),
         may_interrupt: replace(edit may_interrupt, []),
-        may_be_cut: line.gap == :page or follows_as_usual(line, source[at - 1], spacing),
+        edge: edge_before(line, source[at - 1], spacing),
       })
     }
 
@@ -257,7 +271,7 @@ fn blocks_of(source: [Line]) -> List<Block> {
   }
 
   if not current.is_empty() {
-    blocks.push(Block { words: current, may_interrupt, may_be_cut: false })
+    blocks.push(Block { words: current, may_interrupt, edge: :gap })
   }
 
   blocks
@@ -283,10 +297,13 @@ fn begins_paragraph(line: Line, words: [Text], previous: Line, so_far: [Text]) -
   looks_new and (not carries_on or is_heading(so_far))
 }
 
-fn follows_as_usual(line: Line, previous: Line, spacing: Int) -> Bool {
-  line.gap == :blank
-    and line.number - previous.number == spacing
-    and indent_of(line.text) <= indent_of(previous.text)
+fn edge_before(line: Line, previous: Line, spacing: Int) -> Edge {
+  match line.gap {
+    :page => :cut
+    :adjacent => :indent
+    :blank if line.number - previous.number != spacing => :gap
+    :blank => if indent_of(line.text) > indent_of(previous.text) { :indent } else { :cut }
+  }
 }
 
 fn indent_of(line: Str) -> Int { line.size - line.trim_start().size }

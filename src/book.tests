@@ -165,11 +165,7 @@ fn expect_breaks_at_bars(story: Str) {
     expected = story.replace("<", marks.opening).replace(">", marks.closing)
     text = expected.replace("|", "")
     paged = text.replace(". ", ".\n\u{c}").replace("! ", "!\n\u{c}").replace("? ", "?\n\u{c}")
-    for layout in [text, text.replace(" ", "\n"), paged] {
-      words =
-        parse(layout).map(word => word.text + if word.pause == :midsentence { "" } else { "|" })
-      expect words.join(" ") == expected
-    }
+    for layout in [text, text.replace(" ", "\n"), paged] { expect with_bars(layout) == expected }
   }
 }
 
@@ -307,8 +303,7 @@ test "double spacing doesn't change a story's breaks" (story: [Sentence; 3], mar
   parts = expected.words().map(part => part.replace("|", ""))
   for line_size in 5..=12 {
     text = parts.chunks(line_size).map(line => line.join(" ")).join("\n\n")
-    words = parse(text).map(word => word.text + if word.pause == :midsentence { "" } else { "|" })
-    expect words.join(" ") == expected
+    expect with_bars(text) == expected
   }
 }
 

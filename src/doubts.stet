@@ -36,6 +36,7 @@ fn reads_as_title(line: Str) -> Bool {
 // Says of each word whether its sentence may go on after it.
 pub fn find(blocks: [Block]) -> List<Bool> {
   var may_go_on = List<Bool>(), story = List<Text>(), positions = List<Size>()
+  var indents = Set<Int>()
   for at, block in blocks {
     for i, word in block.words {
       if not block.may_interrupt[i] {
@@ -48,23 +49,40 @@ pub fn find(blocks: [Block]) -> List<Bool> {
 
     if blocks.get(at + 1) is some(next) and may_be_one_paragraph(block, next) {
       // What looks like a heading may be just the first line of a sentence.
-      if block.may_be_cut and book.is_heading(block.words) { may_go_on[may_go_on.size - 1] = true }
+      if block.edge == :cut and book.is_heading(block.words) {
+        may_go_on[may_go_on.size - 1] = true
+      }
+
       continue
     }
 
-    mark_unfinished(edit may_go_on, story, positions)
+    // Quoted verse may still run on, even into a line that looks like a heading.
+    if blocks.get(at + 1) is some(next) and (block.edge != :gap or is_interrupted(block, next)) {
+      _ = indents.add(story.size)
+      continue
+    }
+
+    is_tied = ties.find(story, indents, book.words_after(blocks, at))
+    mark_unfinished(edit may_go_on, positions, i => {
+      is_tied[i - 1] or not indents.has(i) and not sentences.ends_before(story[i - 1], story[i])
+    })
+
     story.clear()
     positions.clear()
+    indents = Set()
   }
 
   may_go_on
 }
 
+fn is_interrupted(block: Block, next: Block) -> Bool {
+  block.may_interrupt.last() == true or next.may_interrupt.first() == true
+}
+
 fn may_be_one_paragraph(block: Block, next: Block) -> Bool {
-  is_interrupted = block.may_interrupt.last() == true or next.may_interrupt.first() == true
   may_run_on =
     not is_own_heading(block) or sentences.starts_in_lower_case(block.words[block.words.size - 1])
-  (block.may_be_cut or is_interrupted and may_run_on) and not is_own_heading(next)
+  (block.edge == :cut or is_interrupted(block, next) and may_run_on) and not is_own_heading(next)
 }
 
 fn is_own_heading(block: Block) -> Bool {
@@ -74,12 +92,10 @@ fn is_own_heading(block: Block) -> Bool {
 // A footer and a header have no more words than this. A table of contents may have.
 const longest_interruption = 30
 
-// `story` is one paragraph without its interruptions, and `positions` are its words' in the book.
-fn mark_unfinished(edit may_go_on: [Bool], story: [Text], positions: [Size]) {
-  is_tied = ties.find(story)
-  for i in 1..story.size {
+// `positions` are where the story's words are in the book, with its interruptions between them.
+fn mark_unfinished(edit may_go_on: [Bool], positions: [Size], goes_on_to: fn(Size) -> Bool) {
+  for i in 1..positions.size {
     (from, to) = (positions[i - 1], positions[i])
-    goes_on = is_tied[i - 1] or not sentences.ends_before(story[i - 1], story[i])
-    if goes_on and to - from - 1 <= longest_interruption { may_go_on[from..to].fill(true) }
+    if goes_on_to(i) and to - from - 1 <= longest_interruption { may_go_on[from..to].fill(true) }
   }
 }

@@ -26,6 +26,8 @@ const abbreviations: List<Text> = [
 
 pub fn is_letter_or_digit(c: Char) -> Bool { unicode.is_letter(c) or unicode.is_digit(c) }
 
+pub fn has_text(word: Str) -> Bool { word.chars.any(is_letter_or_digit) }
+
 // Returns the word without the punctuation around it.
 pub fn bare(word: Str) -> Str { unicode.trim_where(word, c => not is_letter_or_digit(c)) }
 

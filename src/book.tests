@@ -461,3 +461,12 @@ test "paragraphs that only indents show have the breaks that blank lines would g
 
   expect marked(paragraphs.join("\n    ")) == marked(paragraphs.join("\n\n"))
 }
+
+test "speech in guillemets or low marks isn't divided if its sentence goes on" {
+  sentence = each(
+    "He cried, «Stop the boat! Bring her round at once,» and ran to the rail.",
+    "The mate shouted, « Let go the anchor. Cut away the mast », and seized an axe.",
+    "The pilot called, „Hold on tight! The tide is turning“, and pointed to the shore.",
+  )
+  expect marked(sentence) == "{sentence} <c>"
+}

@@ -145,6 +145,14 @@ table Ending    | text: Str               | goes_on: Bool {
 table Marks | opening: Str | closing: Str {
   straight  | "\""         | "\""
   curly     | "“"          | "”"
+  angled    | "«"          | "»"
+  spaced    | "« "         | " »"
+  german    | "„"          | "“"
+  polish    | "„"          | "”"
+}
+
+fn Marks.put_in(self, story: Str) -> Text {
+  story.replace("<", @opening).replace(">", @closing).replace("«  ", "« ").replace("  »", " »")
 }
 
 type Sentence = narration(Narration) | speech(Lead, Spoken, Ending)
@@ -162,7 +170,7 @@ fn Sentence.text(self) -> Text {
 // Tries the story on one line, on many lines, and with an old page's edge after every stop.
 fn expect_breaks_at_bars(story: Str) {
   for marks in Marks.all {
-    expected = story.replace("<", marks.opening).replace(">", marks.closing)
+    expected = marks.put_in(story)
     text = expected.replace("|", "")
     paged = text.replace(". ", ".\n\u{c}").replace("! ", "!\n\u{c}").replace("? ", "?\n\u{c}")
     for layout in [text, text.replace(" ", "\n"), paged] { expect with_bars(layout) == expected }
@@ -252,8 +260,7 @@ test "a header or a caption makes no break, wherever it falls in a sentence" (
   marks: Marks,
 ) {
   story = "It rained.| {sentence.text()}| We met J. Smith there.|"
-  parts =
-    story.replace("<", marks.opening).replace(">", marks.closing).words().map(part => copy part)
+  parts = marks.put_in(story).words().map(part => copy part)
   added = lines.words_in(interruption.text).size
   for at in 1..parts.size {
     text = parts[..at].join(" ") + interruption.text + parts[at..].join(" ")
@@ -296,10 +303,9 @@ test "a double-spaced line that ends inside speech isn't a place to stop" {
 
 test "double spacing doesn't change a story's breaks" (story: [Sentence; 3], marks: Marks) {
   opening = "We rowed on " + "and on ".repeat(60) + "homeward.|"
-  expected =
+  expected = marks.put_in(
     "{opening} {story.map(sentence => sentence.text()).join("| ")}| We met J. Smith there.|"
-      .replace("<", marks.opening)
-      .replace(">", marks.closing)
+  )
   parts = expected.words().map(part => part.replace("|", ""))
   for line_size in 5..=12 {
     text = parts.chunks(line_size).map(line => line.join(" ")).join("\n\n")
@@ -398,10 +404,9 @@ test "speech that its sentence goes on from is whole, however its lines are inde
   interruption: Interruption,
 ) {
   for ending in Ending.all.filter(ending => ending.goes_on) {
-    sentence = "{lead.text}{spoken[0].text} today. ROW ON! {spoken[1].text}{ending.text}"
-      .replace("|", "")
-      .replace("<", marks.opening)
-      .replace(">", marks.closing)
+    sentence = marks.put_in(
+      "{lead.text}{spoken[0].text} today. ROW ON! {spoken[1].text}{ending.text}"
+    ).replace("|", "")
     verse = as_verse(sentence, margins)
     for gap in ["\n", "\n\n"] {
       rowing = "We rowed{gap}" + "and rowed{gap}".repeat(10) + "homeward."
@@ -430,7 +435,7 @@ test "verse is whole if its lines are long, or begin with quotations of their ow
     "Fetch a 6\" plank.\n    Fetch a 4\" plank.",
   )
   verse = "<Row, my brothers!\n  {line}\nThe rapids are near,> he sang."
-  words = parse(verse.replace("<", marks.opening).replace(">", marks.closing))
+  words = parse(marks.put_in(verse))
   expect sentence_end(words, 0) == words.size
 }
 
@@ -452,11 +457,7 @@ test "paragraphs that only indents show have the breaks that blank lines would g
     "It is late. We must go,> he said.",
   ]
   paragraphs = (others + story.map(sentence => "It rained. {sentence.text()}")).map(paragraph => {
-    paragraph
-      .replace("|", "")
-      .replace(" ", "\n")
-      .replace("<", marks.opening)
-      .replace(">", marks.closing)
+    marks.put_in(paragraph).replace("|", "").replace(" ", "\n")
   })
 
   expect marked(paragraphs.join("\n    ")) == marked(paragraphs.join("\n\n"))
@@ -469,4 +470,47 @@ test "speech in guillemets or low marks isn't divided if its sentence goes on" {
     "The pilot called, „Hold on tight! The tide is turning“, and pointed to the shore.",
   )
   expect marked(sentence) == "{sentence} <c>"
+}
+
+test "a quotation in one kind of mark may hold one in any other" {
+  inner = each(Marks.all).put_in("<It is late. We must go>")
+  expect_breaks_at_bars(
+    "He cried, <Listen to me! She wrote {inner} today. Read it,> and ran.| We left.|"
+  )
+}
+
+// Leaves out the marks, so that one story in two kinds of mark can be compared.
+fn marked_alike(story: Str, marks: Marks) -> Text {
+  marked(marks.put_in(story)).replace(marks.opening, "").replace(marks.closing, "")
+}
+
+test "paragraphs of speech end alike in every kind of mark" {
+  speeches: List<Text> = [
+    "It rained.",
+    "<STOP THE BOAT!>",
+    "<Why?>",
+    "<I Am Lost.>",
+    "He read",
+    "<Come home.>",
+    "<and quickly>, she said.",
+    "<We are going home>.",
+    "<STOP!",
+    "TURN HER!>",
+    "We left.",
+  ]
+  story = speeches.join(each("\n\n", "\n\u{c}", "\n\u{c}THE LONG WALK\n\n"))
+  expect marked_alike(story, each(Marks.all)) == marked_alike(story, :curly)
+}
+
+test "guillemets that point inward don't tie the story between two speeches" {
+  story = each(
+    "»Stop!« he cried.| It rained.| She said, »Go home,« and left.|",
+    "„Listen to me! She wrote »go« today. Read it,“ he said.| We left.|",
+  )
+  expect with_bars(story.replace("|", "")) == story
+}
+
+test "a running title in guillemets makes no break in a sentence" {
+  words = parse("He cried, \"Stop the boat!\n\u{c}«The Long Walk»\n\nBring her round,\" and ran.")
+  expect sentence_end(words, 0) == words.size
 }

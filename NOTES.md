@@ -38,6 +38,8 @@
 - A sentence goes on after a quotation if there's a comma just inside or outside the closing mark, or the next word begins in lower case, even after a blank line. A dash isn't a word.
 - Such a quotation is kept whole over indents and long lines, and is printed as one paragraph. The usual gap in a double-spaced file doesn't count as a blank line.
 - An opening mark after an indent begins a new paragraph of a speech, unless the earlier quotation gets a closing mark of its own. That mark can't follow a digit, or come after 50 words with no indent.
+- `«` opens a quotation that only `»` closes, and a space inside either changes no break. `„` opens one that `“`, `”` or a closing `"` closes. Any other `“` opens one.
+- At the very start of a word, `»` closes nothing and `“` always opens, so `„He wrote “go” on it“` is one quotation with another inside.
 - A word that ends with `!` counts as a sentence's first if it begins a paragraph or a quotation, or has a capital and follows any stop. So `Oh! Oh! I am lost.` isn't divided.
 - An old page's edge between two sentences begins a paragraph. Inside a sentence's quotation or brackets, or after its opening cry, it doesn't.
 - A sentence may go on past a caption, or a line that looks like a page header. So there's only a break there if the words on each side plainly end one sentence and begin another. A chapter's title can look like a header, unless it begins like `Chapter 3`.

@@ -97,7 +97,7 @@ pub fn of_lines(source: [Line]) -> List<Word> {
       is_end = i < held_from
         and not is_tied[words.size]
         and not may_go_on[words.size]
-        and sentences.ends_before(word, paragraph[i + 1])
+        and sentences.ends_within(paragraph, i + 1)
       pause: Pause = if is_end and not is_heading(paragraph) { :sentence } else { :midsentence }
       words.push(Word { text: word, pause })
     }
@@ -131,13 +131,16 @@ fn pause_after(paragraph: Paragraph, following: read Paragraph?, follows_break: 
   next = following else return :chapter
 
   // A sentence may run on past a quotation, a caption or a page header that's set apart inside it.
-  resumes_with = next.first_where(word => word is not "—" | "–" | "--") else ""
+  resumes_with = next.first_where(word => word is not "—" | "–" | "--" | "«") else ""
   runs_on = sentences.starts_in_lower_case(resumes_with)
-    and not sentences.starts_in_lower_case(paragraph[0])
+    and not sentences.starts_in_lower_case(sentences.first_word(paragraph))
   is_aside = not follows_break and (is_heading(paragraph) or paragraph[0].starts_with("["))
   if runs_on or is_aside { return :midsentence }
   if is_heading(paragraph) { return :heading }
-  if not sentences.ends_paragraph_before(paragraph[paragraph.size - 1], next[0]) {
+  if not sentences.ends_paragraph_before(
+    sentences.last_word(paragraph),
+    sentences.first_word(next),
+  ) {
     return :midsentence
   }
 
@@ -150,7 +153,9 @@ const section_words: List<Text> = [
 
 pub fn is_section_word(word: Str) -> Bool { section_words.has(unicode.lower(sentences.bare(word))) }
 
-pub fn is_speech(text: Str) -> Bool { ["\"", "'", "“", "‘"].any(mark => text.starts_with(mark)) }
+fn is_speech(text: Str) -> Bool {
+  ["\"", "'", "“", "‘", "„", "«"].any(mark => text.starts_with(mark))
+}
 
 // A heading is a few words, either all in capitals or beginning like "Chapter 3" or "Part Two".
 pub fn is_heading(paragraph: [Text]) -> Bool {
@@ -278,13 +283,13 @@ fn blocks_of(source: [Line]) -> List<Block> {
 }
 
 fn begins_paragraph(line: Line, words: [Text], previous: Line, so_far: [Text]) -> Bool {
-  last = so_far[so_far.size - 1]
+  (last, first) = (sentences.last_word(so_far), sentences.first_word(words))
 
   // An old page could end anywhere, so the space around its edge says nothing.
   if line.gap == :page {
-    return sentences.ends_before(last, words[0])
+    return sentences.ends_before(last, first)
       or is_heading(so_far)
-      or sentences.ends_paragraph_before(last, words[0]) and is_heading(words)
+      or sentences.ends_paragraph_before(last, first) and is_heading(words)
   }
 
   looks_new = line.gap == :blank
@@ -293,7 +298,7 @@ fn begins_paragraph(line: Line, words: [Text], previous: Line, so_far: [Text]) -
 
   // In a file that's double-spaced, every line looks new.
   carries_on =
-    sentences.starts_in_lower_case(words[0]) and not sentences.ends_paragraph_before(last, words[0])
+    sentences.starts_in_lower_case(first) and not sentences.ends_paragraph_before(last, first)
   looks_new and (not carries_on or is_heading(so_far))
 }
 

@@ -15,7 +15,7 @@ pub fn may_interrupt(source: [Line], at: Size) -> Bool {
 
   text = line.text.trim()
   if text.starts_with("[") and text.ends_with("]") { return true }
-  if text.chars.any(c => c is '"' | '“' | '”') { return false }
+  if has_speech(text) { return false }
 
   is_title = labels.title(text) is some(title)
     and reads_as_title(title)
@@ -25,6 +25,13 @@ pub fn may_interrupt(source: [Line], at: Size) -> Bool {
   is_numbered = labels.numbered(text) is some(label)
     and (label.says_page or label.is_spread or reads_as_title(text))
   is_title or is_numbered
+}
+
+// A running title may be in guillemets, but then it has both of them, and no stop.
+fn has_speech(line: Str) -> Bool {
+  line.chars.any(c => c is '"' | '“' | '”' | '„')
+    or line.count("«") != line.count("»")
+    or line.contains("«") and line.chars.any(c => c is '.' | '!' | '?' | '…')
 }
 
 fn reads_as_title(line: Str) -> Bool {
@@ -64,7 +71,7 @@ pub fn find(blocks: [Block]) -> List<Bool> {
 
     is_tied = ties.find(story, indents, book.words_after(blocks, at))
     mark_unfinished(edit may_go_on, positions, i => {
-      is_tied[i - 1] or not indents.has(i) and not sentences.ends_before(story[i - 1], story[i])
+      is_tied[i - 1] or not indents.has(i) and not sentences.ends_within(story, i)
     })
 
     story.clear()

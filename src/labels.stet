@@ -32,8 +32,10 @@ fn number_in(token: Str) -> u16? { u16.of(try token.parse_digits(10)) }
 fn is_spread_after(text: Str) -> Bool { text.starts_with("   ") or text.starts_with("\t") }
 fn is_spread_before(text: Str) -> Bool { text.ends_with("   ") or text.ends_with("\t") }
 
+// A line that begins with « or „ isn't counted, since a title may be in those marks.
 fn is_fragment(line: Str) -> Bool {
-  book.is_speech(unicode.trim(line)) or sentences.starts_in_lower_case(line)
+  unicode.trim(line).chars.first() is some('"' | '\'' | '“' | '‘')
+    or sentences.starts_in_lower_case(line)
 }
 
 // Says whether the line reads like part of the story, and not like a title.

@@ -612,3 +612,61 @@ test "back takes the closest match that was read, and the nearest of equals" (
     }
   })
 }
+
+const voyage = """
+  It was a dark night on the sea. We saw the white whale at dawn. He dived
+  under the keel and was gone.
+
+  The captain saw the rocks. He cried, «Stop the boat! Bring her round at
+  once,» and ran to the rail. The mate shouted, « Let go the anchor. Cut
+  away the mast », and seized an axe. The pilot called, „Hold on tight! The
+  tide is turning“, and pointed to the shore.
+
+  The cook sang,
+
+      "Row, my brothers, row!
+        The stream runs fast.
+      The rapids are near.
+        The daylight is past,"
+
+  and beat time on a pan.
+
+      At supper the old boatswain told us how he had first come to go to sea,
+  and we all listened.
+      "I was born in a village far inland. My father kept the mill there for
+  thirty years.
+      "One spring the river carried it away. I walked to the coast and found
+  a ship," he said, and filled his pipe.
+
+  Next day we sailed on. There are many white whales in the north. We came
+  home to Bristol in the autumn, and I never went to sea again.
+  """
+
+test "skip and back go by whole sentences of verse and foreign speech" with scenarios {
+  with_book(() => {
+    write_file("voyage.txt", voyage)
+    expect say("open voyage.txt") == "The book is open. You are at the beginning.\n"
+    expect say("skip bring her round")
+      == "You are 14% of the way through.\nNext comes: He cried, «Stop the boat! Bring her round at once,» ...\n"
+    expect say("skip cut away the mast")
+      == "You are 22% of the way through.\nNext comes: The mate shouted, « Let go the anchor. Cut away ...\n"
+    expect say("skip the tide is turning")
+      == "You are 32% of the way through.\nNext comes: The pilot called, „Hold on tight! The tide is turning“, ...\n"
+    expect say("skip rapids are near")
+      == "You are 40% of the way through.\nNext comes: The cook sang, \"Row, my brothers, row! The stream runs ...\n"
+    expect say("skip walked to the coast")
+      == "You are 73% of the way through.\nNext comes: \"One spring the river carried it away. I walked to ...\n"
+    expect say("back white whales")
+      == "You are 4% of the way through.\nNext comes: We saw the white whale at dawn. He dived under ...\n"
+    expect refusal("back home to bristol").contains("skip")
+  })
+}
+
+test "a place that was saved inside verse or foreign speech stays at its word" with scenarios {
+  next_words = each("Bring her", "The rapids")
+  with_book(() => {
+    at = voyage.find_bytes(next_words) else panic("it's in the story")
+    open_with_old_shelf(voyage, voyage[..at], voyage[at..])
+    expect read_next() == one_line(voyage[at..])
+  })
+}

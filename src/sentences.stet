@@ -62,6 +62,21 @@ pub fn is_closer(c: Char) -> Bool {
   c is '"' | '\'' | '”' | '’' | '“' | '»' | '«' | '」' | ')' | ']' | '_' | '*'
 }
 
+// French sets a space inside its guillemets, « like this », so each counts as a word.
+pub fn is_lone_opener(word: Str) -> Bool { word.ends_with("«") and not has_text(word) }
+pub fn is_lone_closer(word: Str) -> Bool { word.starts_with("»") and not has_text(word) }
+
+// Returns the first word after any lone guillemets.
+pub fn first_word(words: [Text]) -> Str {
+  words.first_where(word => not is_lone_opener(word)) else ""
+}
+
+// Returns the last word as it would be with no space before a guillemet.
+pub fn last_word(words: [Text]) -> Text {
+  from = words.find_last_where(word => not is_lone_closer(word)) else 0
+  words[from..].join("")
+}
+
 fn may_be_abbreviation(stem: Str) -> Bool {
   lower = unicode.lower(stem)
   is_short = stem.char_count() <= if starts_with_capital(stem) { 4 } else { 1 }
@@ -96,6 +111,12 @@ pub fn has_stop(text: Str) -> Bool { stop_of(unicode.words(text).last() else "")
 // Says whether `word` ends a sentence when `next` follows it in the same paragraph.
 pub fn ends_before(word: Str, next: Str) -> Bool {
   stop_of(word) is :full | :emphatic and starts_with_capital(next)
+}
+
+// Says whether a sentence ends after the first `count` words of a paragraph.
+pub fn ends_within(words: [Text], count: Size) -> Bool {
+  next = first_word(words[count..])
+  starts_with_capital(next) and ends_before(last_word(words[..count]), next)
 }
 
 // Says whether `word` ends a sentence when it ends its paragraph, and `next` begins the next one.

@@ -7,7 +7,8 @@ import ./sentences { has_text }
 const shortest_prose = 50
 
 // Says of each word whether it's tied to the next, so that no sentence ends between them. That's so
-// inside a quotation that its sentence goes on from, inside brackets, and after an opening cry.
+// inside a quotation that its sentence goes on from, inside brackets, after an opening cry, and
+// across the space inside a guillemet.
 //
 // The words at `indents` may begin a paragraph or only a line of verse, and only a quotation ties
 // across one. `following` is what comes after the last word.
@@ -43,7 +44,10 @@ pub fn find(words: [Text], indents: Set<Int>, following: [Text]) -> List<Bool> {
           for closed in [overall.pair(mark, at), in_paragraph.pair(mark, at)] {
             if closed is some(start)
                 and start < at
-                and mark.sentence_goes_on(words[at - 1], words.get(next_text) else text_after) {
+                and mark.sentence_goes_on(
+                  sentences.last_word(words[..at]),
+                  words.get(next_text) else text_after,
+                ) {
               is_tied[start..at].fill(true)
             }
           }
@@ -52,10 +56,11 @@ pub fn find(words: [Text], indents: Set<Int>, following: [Text]) -> List<Bool> {
       }
     }
 
-    if word.ends_with("!")
-        and at + 1 < words.size
-        and not indents.has(at + 1)
-        and is_first(words, at, paragraph_start, in_paragraph.innermost()) {
+    next = words.get(at + 1) else break
+    is_cry = word.ends_with("!")
+      and not indents.has(at + 1)
+      and is_first(words, at, paragraph_start, in_paragraph)
+    if is_cry or sentences.is_lone_opener(word) or sentences.is_lone_closer(next) {
       is_tied[at] = true
     }
   }
@@ -64,12 +69,13 @@ pub fn find(words: [Text], indents: Set<Int>, following: [Text]) -> List<Bool> {
 }
 
 // Says whether the word `at` may be the first of a sentence, which includes a spoken one.
-fn is_first(words: [Text], at: Size, paragraph_start: Size, quotation_start: Int?) -> Bool {
+fn is_first(words: [Text], at: Size, paragraph_start: Size, open: Open) -> Bool {
   offset = words[paragraph_start..at].find_last_where(
     word => has_text(word) and not is_note_mark(word) or holds_stop(word)
   ) else return true
   previous = paragraph_start + offset
-  quotation_start is some(start) and start > previous
+  open.has_start_after(previous)
+    or words[previous].ends_with("«")
     or holds_stop(words[previous]) and not sentences.starts_in_lower_case(words[at])
 }
 

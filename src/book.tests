@@ -514,3 +514,9 @@ test "a running title in guillemets makes no break in a sentence" {
   words = parse("He cried, \"Stop the boat!\n\u{c}«The Long Walk»\n\nBring her round,\" and ran.")
   expect sentence_end(words, 0) == words.size
 }
+
+test "a speech is divided between its paragraphs even where no deeper indent shows one" {
+  gap = each("\n\u{c}", "\n")
+  story = "  \"I was born inland.|{gap}  \"I found a ship,\" he\nsaid.|\n  He had a 6\" plank.|"
+  expect with_bars(story.replace("|", "")) == lines.words_in(story).join(" ")
+}

@@ -37,7 +37,7 @@
 - A sentence that's longer than a sitting is given whole, so text with no sentence punctuation can come in very long portions.
 - A sentence goes on after a quotation if there's a comma just inside or outside the closing mark, or the next word begins in lower case, even after a blank line. A dash isn't a word.
 - Such a quotation is kept whole over indents and long lines, and is printed as one paragraph. The usual gap in a double-spaced file doesn't count as a blank line.
-- An opening mark after an indent begins a new paragraph of a speech, unless the earlier quotation gets a closing mark of its own. That mark can't follow a digit, or come after 50 words with no indent.
+- After a new opening mark that follows an indent or a stop, an earlier quotation only runs on over indents if it gets a closing mark of its own. That mark can't follow a digit, or come after 50 words with no indent.
 - `«` opens a quotation that only `»` closes, and a space inside either changes no break. `„` opens one that `“`, `”` or a closing `"` closes. Any other `“` opens one.
 - At the very start of a word, `»` closes nothing and `“` always opens, so `„He wrote “go” on it“` is one quotation with another inside.
 - A word that ends with `!` counts as a sentence's first if it begins a paragraph or a quotation, or has a capital and follows any stop. So `Oh! Oh! I am lost.` isn't divided.

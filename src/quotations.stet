@@ -69,13 +69,6 @@ fn Nest.pair(edit self, mark: Mark, at: Int) -> Quotation? {
   if mark.may_mean_inches() { closed } else { closed else @suspended.pop() }
 }
 
-// An opening mark after an indent may begin the next paragraph of a speech, whose earlier ones are
-// never closed. Or it may begin a quotation inside a verse, whose closing mark is still to come.
-fn Nest.pass_indent(edit self, first_word: Str) {
-  if has_opening_mark(first_word) { @suspended.append(replace(edit @open, [])) }
-  if @maybe_open.take() is some(quotation) { @suspended.push(quotation) }
-}
-
 // The quotations that may still be closed. Guillemets only pair with each other.
 pub type Open { guillemets: Nest = Nest {}, others: Nest = Nest {} }
 
@@ -96,9 +89,16 @@ pub fn Open.pair(edit self, mark: Mark, at: Int) -> Int? {
   }
 }
 
-pub fn Open.pass_indent(edit self, first_word: Str) {
-  @guillemets.pass_indent(first_word)
-  @others.pass_indent(first_word)
+// A new opening mark may begin the next paragraph of a speech, whose earlier ones are never closed.
+// Or it may begin a quotation inside a verse, whose closing mark is still to come.
+pub fn Open.suspend(edit self) {
+  @guillemets.suspended.append(replace(edit @guillemets.open, []))
+  @others.suspended.append(replace(edit @others.open, []))
+}
+
+// A quotation such as "Room 12" isn't closed again by an inch mark in a later paragraph.
+pub fn Open.pass_indent(edit self) {
+  if @others.maybe_open.take() is some(quotation) { @others.suspended.push(quotation) }
 }
 
 pub fn Open.drop_suspended(edit self) {

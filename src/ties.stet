@@ -27,10 +27,15 @@ pub fn find(words: [Text], indents: Set<Int>, following: [Text]) -> List<Bool> {
     }
 
     if indents.has(at) {
-      overall.pass_indent(word)
+      overall.pass_indent()
       in_paragraph = Open()
       brackets.clear()
       paragraph_start = at
+    }
+
+    if quotations.has_opening_mark(word)
+        and (at == paragraph_start or has_text(word) and sentences.has_stop(words[at - 1])) {
+      overall.suspend()
     }
 
     if at - paragraph_start == shortest_prose { overall.drop_suspended() }

@@ -66,15 +66,19 @@ pub fn is_closer(c: Char) -> Bool {
 pub fn is_lone_opener(word: Str) -> Bool { word.ends_with("«") and not has_text(word) }
 pub fn is_lone_closer(word: Str) -> Bool { word.starts_with("»") and not has_text(word) }
 
+// Quotations aren't nested more deeply, so a longer row of guillemets is an ornament.
+const most_lone_marks = 4
+
 // Returns the first word after any lone guillemets.
 pub fn first_word(words: [Text]) -> Str {
-  words.first_where(word => not is_lone_opener(word)) else ""
+  words.first_items(most_lone_marks + 1).first_where(word => not is_lone_opener(word)) else ""
 }
 
 // Returns the last word as it would be with no space before a guillemet.
 pub fn last_word(words: [Text]) -> Text {
-  from = words.find_last_where(word => not is_lone_closer(word)) else 0
-  words[from..].join("")
+  ending = words.last_items(most_lone_marks + 1)
+  from = ending.find_last_where(word => not is_lone_closer(word)) else 0
+  ending[from..].join("")
 }
 
 fn may_be_abbreviation(stem: Str) -> Bool {

@@ -1,24 +1,12 @@
 # Notes
 
 ## Open questions
-- **What if a real header touches a list?** `The Long Walk, page 3` just above or below a table of
-  contents has words and then a page number too. It's taken for part of the list, and stays.
-- **What if an older shelf left out a page reference exactly at the place?** It's given first, and then
-  the word that was next, since rule 1 says that no word is skipped.
-- **What if a restored line has the last words that were read?** If an older shelf's place is just after
-  the heading `Lesson 1`, and restored contents before it have `Lesson 1` too, the shelf doesn't say
-  which was read. The earlier is taken, so a little may come twice, but nothing is skipped.
-- **Should a line of the book that recurs as a header does be kept?** `January 1`, `January 2` or
-  `Dear Ann` at the top of successive pages is removed, and so are `(page 40)` and `(page 41)` on lines
-  of their own. That breaks rule 1, but keeping them would leave in real headers of the same shape.
-- **Should more kinds of sentence be kept whole?** README.md lists where a portion can still end
-  midsentence, against rule 2. Ending only between paragraphs would cure most, but make portions uneven.
-- **Should a quotation have a greatest length?** In a file with no gaps between paragraphs, an unclosed
-  `"` and a much later `6" plank` make one sentence, which may be 100 pages. A limit would cure that,
-  but could divide a long speech that its sentence goes on from.
-- **Should a file that only resembles a known book begin at the beginning?** A short story with the
-  same long licence as another carries on from the other's place, which may be past its end. The reader
-  is told, and `--restart` puts it right. A stricter match would miss some real new editions.
+- **Should quoted verse be kept whole across stanzas?** A blank line ends what a quotation holds
+  together, so a portion can end inside a song of several stanzas that its sentence goes on from. That's
+  against rule 2, but following a quotation further would let one stray mark join whole chapters.
+- **Should a line that begins with `«` or `„` be spared as a header, as one with `"` is?** It's removed
+  if it recurs as a header does. Sparing it would leave in running titles in those marks, and would
+  change the words that saved places count.
 
 ## Rules that must always hold
 1. I get every word of my book once and in order, apart from marked recaps and old page headers.

@@ -21,7 +21,7 @@ That writes large-print.pdf in your home folder, ready to print. At first it's u
 |-|-|
 | `reading tired` | make portions about a quarter shorter from now on |
 | `reading rested` | make them longer again |
-| `reading back the white whale` | go back to the sentence with those words. Leave out punctuation. A small slip is forgiven |
+| `reading back the white whale` | go back to the sentence with those words, or the closest that you've read. Leave out punctuation. A small slip is forgiven |
 | `reading skip call me ishmael` | go forward in the same way, as to get past a preface |
 | `reading again` | prepare the last portion again, as after a paper jam or in a new size |
 | `reading undo` | put your place back to before the last portion, `back` or `skip` |
@@ -42,13 +42,10 @@ a new edition, `open` the new file. Each book keeps its own place, in
 ## Where a portion ends
 A portion ends between sentences, and recaps, `back` and `skip` go by the same ones.
 `He cried, "Stop the boat! Bring her round," and ran.` is one sentence, and so is
-`Alas! I could not hear.` A quotation may be divided between its own sentences if it ends the
-sentence that it's in, or doesn't close in its paragraph, so a long speech needn't come in one sitting.
-
-Only double quotation marks count, straight (`"`) or curly (`“ ”`). Single ones may be apostrophes, so
-a portion can still end at a stop inside speech that's in single marks, `« »` or `„ “`. It can also end
-at a stop in quoted verse whose next line is indented, after a footnote that interrupts a sentence, at
-a `?` or `!` that a capital follows midsentence, and after an unusual abbreviation such as `Admir.`
+`Alas! I could not hear.` Speech may be in `" "`, `“ ”`, `« »`, `„ “` or `„ ”`, and quoted verse may be
+indented in any way. A quotation may be divided between its own sentences if it ends the sentence that
+it's in, has a blank line in it, or begins each paragraph with a new mark. So a long speech needn't
+come in one sitting.
 
 ## Page headers
 Headers and footers such as `Page 12`, `Page 3 of 9` and `The Long Walk, page 3` are left out. A line
@@ -56,7 +53,24 @@ that refers to a page stays, as `See the map on page 40` does. So does a list, w
 lines in a row that each have words and then a page number.
 
 Telling headers from the book's own lines is a guess. To check it, type `reading headers`, which lists
-every line that's left out. If one belongs to the book, type `reading open book.txt --keep-headers`.
+every line that's left out.
+
+## Limits, and what you can do
+A portion can still end midsentence:
+- inside speech that's in single marks, which may be apostrophes, or is written `»like this«`
+- inside a quotation with a blank line in it, such as a song of several stanzas
+- after a footnote that interrupts a sentence, or a rare abbreviation such as `Admir.`
+- at a `?` or `!` that a capital follows.
+
+No word is lost. Type `reading` for the next portion, which has a recap and then the rest.
+
+| You may find that | What you can do |
+|-|-|
+| A line of the book is left out, because it recurs as a header does. `January 1`, `January 2` or `Dear Ann` atop successive pages can be, and so can a lone `(page 40)` | Type `reading open book.txt --keep-headers` |
+| A real header is left in, because it touches a list | Read past it, or delete it from the file. You keep your place |
+| A portion is very long, since a quotation has no greatest length. In a file with no blank lines, an unclosed `"` and a much later `6" plank` make one sentence | Read its pages over several sittings. Or have the missing mark put in the file, and type `reading undo` and then `reading` |
+| A new file carries on from another book's place, and says so, because the two are much alike. They may share a long licence | Type `reading open book.txt --restart` |
+| A page reference that an older version left out comes first, because it's exactly at your place. Or a little comes twice, because such a line has the last words that you read | Read on, since nothing is skipped, or use `reading skip` |
 
 ## What's proved
 Each proof is about one command, given the files that it read. None says that a command succeeds.
@@ -85,6 +99,8 @@ Each proof is about one command, given the files that it read. None says that a 
   through the earlier ones. Carrying those earlier places into a changed file is only tested.
 - Unless your place was lost, `back` only moves it backward, and `skip` only forward. If it was
   lost, they leave nothing to undo.
+- `back` never refuses a phrase that a search of just the words behind your place would find, whatever
+  lies ahead. The search itself, and which match is taken, are only tested.
 - Those commands leave your other books and your settings alone.
 - Changing the type size, the width, the paper or the length saves every book's place as it was.
   Nor do `status` and `headers` move a place.
@@ -108,7 +124,7 @@ Each proof is about one command, given the files that it read. None says that a 
 ## What's only tested
 - Reading the file into lines and words, which includes rejoining a word that was split across lines.
 - Telling page headers from the book's other lines.
-- Where paragraphs and sentences end, including those with speech in them.
+- Where paragraphs and sentences end, including those with speech or verse in them.
 - Fitting a portion to the chosen length.
 - Finding a phrase, and recognizing a book in a new file.
 - Writing the PDF. A test reads a book of over 560,000 words back out of the PDFs, word for word,
